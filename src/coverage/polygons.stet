@@ -1,0 +1,66 @@
+// The area of a ticket, and the parts of a segment that lie in it.
+import ./plane { Point, Segment }
+import ./spans { Fraction, Span }
+
+// One ring of corners, in either direction. A point is in the polygon if it's on the ring, or if a
+// ray from it crosses the ring an odd number of times.
+pub type Polygon { pub readonly corners: List<Point> } where corners.size >= 1
+
+// Returns none if all the corners are on one line. The last corner may repeat the first.
+pub fn Polygon.of(take corners: List<Point>) -> Polygon? {
+  from = try corners.first()
+  to = try corners.first_where(corner => corner != from)
+  line = Segment { from, to }
+  if corners.all(corner => line.side_of(corner) == 0) { return none }
+
+  Polygon { corners }
+}
+
+// Returns the parts of the segment that are in the polygon. They may overlap, and are in no order.
+// A point where the two only touch has no length, and is left out.
+pub fn Polygon.clip(self, segment: Segment) -> List<Span> {
+  var inside = List<Span>(), crossings = List<Fraction>()
+  var previous = @corners[@corners.size - 1]
+  var previous_side = segment.side_of(previous)
+  for corner in @corners {
+    side = segment.side_of(corner)
+
+    // A corner on the line counts as being to its right, as if the line lay a hair to the left. So
+    // no corner is a special case, and all that's lost is the edges along the line itself.
+    if previous_side > 0 and side <= 0 {
+      crossings.push(crossing(segment, previous, corner))
+    } else if side > 0 and previous_side <= 0 {
+      crossings.push(crossing(segment, corner, previous))
+    } else if side == 0 and previous_side == 0 {
+      inside.push(span_along(segment, previous, corner))
+    }
+
+    previous = corner
+    previous_side = side
+  }
+
+  // The whole line begins outside the polygon, so it enters and leaves by turns.
+  crossings.sort_with((a, b) => a.is_before(b))
+  for pair in crossings.chunks(2) { inside.push(Span { from: pair[0], to: pair[1] }) }
+
+  inside.retain(span => span.from.is_before(span.to))
+  inside
+}
+
+// Returns where an edge crosses the segment's line, or the segment's end if that's beyond it.
+fn crossing(segment: Segment, left: Point, right: Point) -> Fraction {
+  edge = right.step_to(left)
+  Fraction.nearest(segment.from.step_to(right).cross(edge), segment.direction().cross(edge))
+}
+
+// Returns the part of the segment that's between two points on its line.
+fn span_along(segment: Segment, first: Point, second: Point) -> Span {
+  a = position_along(segment, first)
+  b = position_along(segment, second)
+  Span { from: spans.earlier(a, b), to: spans.later(a, b) }
+}
+
+fn position_along(segment: Segment, point: Point) -> Fraction {
+  direction = segment.direction()
+  Fraction.nearest(segment.from.step_to(point).dot(direction), direction.dot(direction))
+}
