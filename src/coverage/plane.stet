@@ -11,7 +11,7 @@ type Difference = Int where -2_000_000_000_000_000_000 <= it <= 2_000_000_000_00
 // The step from one point to another, in billionths.
 pub data Vector { x: Difference, y: Difference }
 
-pub fn Point.step_to(self, other: Point) -> Vector {
+internal fn Point.step_to(self, other: Point) -> Vector {
   Vector { x: other.x.units - @x.units, y: other.y.units - @y.units }
 }
 

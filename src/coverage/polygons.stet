@@ -18,7 +18,7 @@ pub fn Polygon.of(take corners: List<Point>) -> Polygon? {
 
 // Returns the parts of the segment that are in the polygon. They may overlap, and are in no order.
 // A point where the two only touch has no length, and is left out.
-pub fn Polygon.clip(self, segment: Segment) -> List<Span> {
+internal fn Polygon.clip(self, segment: Segment) -> List<Span> {
   var inside = List<Span>(), crossings = List<Fraction>()
   var previous = @corners[@corners.size - 1]
   var previous_side = segment.side_of(previous)

@@ -18,7 +18,7 @@ data TickBounds { low: i128, high: i128 }
 // One straight part of a trench.
 pub type Leg { pub readonly segment: Segment, start: TickBounds, length: TickBounds }
 
-pub type Trench { pub readonly legs: List<Leg> } where legs.size >= 1
+pub type Trench { internal readonly legs: List<Leg> } where legs.size >= 1
 
 pub table TrenchError | message: Str {
   no_length           | "a trench needs two different points"

@@ -1,0 +1,116 @@
+// Checks whether a planned trench lies wholly within valid utility locate tickets.
+//
+// Build an `Index` of the tickets once, and then ask it for the `uncovered` stretches of any trench
+// at any time.
+
+pub module
+
+import ./bounds { Bounds }
+import ./pieces { Overlay, Piece }
+import ./plane { Segment }
+import ./polygons
+import ./spans { Fraction, Span }
+import ./tickets
+import ./tree { Entry, Tree }
+import ./trenches
+
+pub type Coordinate = plane.Coordinate
+pub type Point = plane.Point
+pub type Polygon = polygons.Polygon
+pub type Response = tickets.Response
+pub type Ticket = tickets.Ticket
+pub type Fault = tickets.Fault
+pub type Distance = trenches.Distance
+pub type Trench = trenches.Trench
+pub type TrenchError = trenches.TrenchError
+
+// A part of a trench that no valid ticket covers. `from` is rounded down and `to` is rounded up.
+pub data Stretch { from: Distance, to: Distance, reason: Reason }
+
+pub type Reason = no_ticket | invalid_tickets(List<InvalidTicket>)
+
+pub data InvalidTicket { id: Text, faults: List<Fault> }
+
+pub data DuplicateId { id: Text }
+
+// A ticket's number is its position in `tickets`.
+pub type Index { tickets: List<Ticket>, tree: Tree }
+
+// Two tickets with one id are refused, since a stale copy could cover what the real one doesn't.
+pub fn Index.of(take all: List<Ticket>) -> Index fails DuplicateId {
+  var ids = Set<Text>(), entries = List<Entry>()
+  for number, ticket in all {
+    if ids.has(ticket.id) { fail DuplicateId { id: ticket.id } }
+    ids.add(ticket.id)
+    entries.push(Entry { bounds: Bounds.around(ticket.area.corners), number })
+  }
+
+  Index { tickets: all, tree: Tree.of(entries) }
+}
+
+// Returns the stretches that no valid ticket covers, in order. The trench is wholly covered if
+// there are none. A stretch runs on around bends, and ends where cover begins or its reason
+// changes.
+pub fn Index.uncovered(self, trench: Trench, at: Moment) -> List<Stretch> {
+  @uncovered_among(trench, at, segment => @tree.touching(segment).map(entry => entry.number))
+}
+
+// `candidates` gives the numbers of the tickets that a segment has to be checked against.
+fn Index.uncovered_among(
+  self,
+  trench: Trench,
+  at: Moment,
+  candidates: fn(Segment) -> List<Int>,
+) -> List<Stretch> {
+  var stretches = List<Stretch>()
+  var reached: Fraction? = none  // This is where the last stretch ends, if that's on this leg.
+  for leg in trench.legs {
+    for Piece { span, numbers } in @uncovered_pieces(leg.segment, at, candidates(leg.segment)) {
+      reason = @reason(numbers, at)
+      to = leg.distance_rounded_up(span.to)
+      adjoins_last = reached is some(last_end) and not last_end.is_before(span.from)
+      if adjoins_last and stretches[stretches.size - 1].reason == reason {
+        stretches[stretches.size - 1].to = to
+      } else {
+        stretches.push(Stretch { from: leg.distance_rounded_down(span.from), to, reason })
+      }
+
+      reached = span.to
+    }
+
+    reaches_bend = reached is some(last_end) and not last_end.is_before(spans.end)
+    reached = if reaches_bend { spans.start } else { none }
+  }
+
+  stretches
+}
+
+fn Index.uncovered_pieces(self, segment: Segment, at: Moment, candidates: [Int]) -> List<Piece> {
+  var covered = List<Span>(), invalid = List<Int>()
+  for number in candidates {
+    ticket = @tickets[number]
+    if ticket.faults(at).is_empty() {
+      covered += ticket.area.clip(segment)
+    } else {
+      invalid.push(number)
+    }
+  }
+
+  gaps = spans.gaps_between(covered)
+  if gaps.is_empty() { return [] }
+
+  var overlays = List<Overlay>()
+  for number in invalid {
+    for span in @tickets[number].area.clip(segment) { overlays.push(Overlay { span, number }) }
+  }
+
+  pieces.cut(gaps, overlays)
+}
+
+fn Index.reason(self, numbers: [Int], at: Moment) -> Reason {
+  if numbers.is_empty() { return :no_ticket }
+
+  :invalid_tickets(numbers.map(number => {
+    InvalidTicket { id: @tickets[number].id, faults: @tickets[number].faults(at) }
+  }))
+}
