@@ -1,3 +1,4 @@
+import ./model { PlainTicket, Spot, World }
 import ./shapes { Pair, notched, points, polygon, rectangle }
 
 const now = Moment.from_seconds(1_800_000_000)
@@ -71,4 +72,61 @@ test "a gap is cut where its reason changes" {
 
 test "two tickets with one id are refused" {
   expect Index.of([valid("A", notched()), expired("A", notched())]) fails DuplicateId { id: "A" }
+}
+
+fn scaled(spots: [Spot], unit: Distance) -> List<Point> {
+  spots.map(((x, y)) => Point {
+    x: Coordinate.units(x * unit.units),
+    y: Coordinate.units(y * unit.units),
+  })
+}
+
+fn real_ticket(number: Int, plain: PlainTicket, unit: Distance) -> Ticket {
+  Ticket {
+    id: "{number}",
+    area: Polygon.of(scaled(plain.ring, unit)) else panic("flat rings were dropped"),
+    starts: now + 1h * plain.starts,
+    expires: now + 1h * plain.expires,
+    notified: plain.notified.map(utility => "{utility}"),
+    responses: plain.responses.map(((utility, hour)) => {
+      Response { utility: "{utility}", received: now + 1h * hour }
+    }),
+  }
+}
+
+// `unit` is the size of the grid's squares on the map.
+fn expect_model_answer(seed: Int, unit: Distance) {
+  var world = World.random(seed)
+  world.tickets.retain(plain => Polygon.of(scaled(plain.ring, unit)) is not none)
+  if world.path.all(spot => spot == world.path[0]) { return }
+
+  numbers = List.filled_by(world.tickets.size, number => number)
+  index = Index.of(numbers.map(number => real_ticket(number, world.tickets[number], unit)))
+  trench = Trench.through(scaled(world.path, unit))
+  stretches = index.uncovered(trench, now)
+  expect stretches == index.uncovered_among(trench, now, _ => numbers)
+
+  // A distance is rounded outward by up to a billionth. The slack is for the model's floats.
+  (billionth, slack) = (1e-9 / F64(unit), 1e-12)
+  expected = world.uncovered()
+  expect stretches.size == expected.size
+  for at, stretch in stretches {
+    expect stretch.from < stretch.to
+    expect -slack <= expected[at].from - F64(stretch.from) / F64(unit) <= billionth + slack
+    expect -slack <= F64(stretch.to) / F64(unit) - expected[at].to <= billionth + slack
+    ids = if stretch.reason is :invalid_tickets(over) { over.map(ticket => ticket.id) } else { [] }
+    expect ids == expected[at].numbers.map(number => "{number}")
+  }
+}
+
+test "the index, a scan of every ticket and the model agree" (seed: u32) {
+  expect_model_answer(seed, 1)
+}
+
+test "they agree on a map that's nearly as large as coordinates allow" (seed: u32) {
+  expect_model_answer(seed, 55_555_555.123456789)
+}
+
+test "they agree on a fixed thousand worlds" {
+  for seed in 0..1000 { expect_model_answer(seed, 0.1) }
 }
