@@ -33,6 +33,10 @@ pub data InvalidTicket { id: Text, faults: List<Fault> }
 
 pub data DuplicateId { id: Text }
 
+pub DuplicateId is Shown {
+  fn text(self) -> Text { "two tickets have the id {@id}" }
+}
+
 // A ticket's number is its position in `tickets`.
 pub type Index { tickets: List<Ticket>, tree: Tree }
 

@@ -20,9 +20,15 @@ pub type Leg { pub readonly segment: Segment, start: TickBounds, length: TickBou
 
 pub type Trench { internal readonly legs: List<Leg> } where legs.size >= 1
 
-pub table TrenchError | message: Str {
-  no_length           | "a trench needs two different points"
-  too_long            | "a trench can't be longer than 9,223,372,036 units"
+pub type TrenchError = no_length | too_long
+
+pub TrenchError is Shown {
+  fn text(self) -> Text {
+    match self {
+      :no_length => "a trench needs two different points"
+      :too_long => "a trench can't be longer than 9,223,372,036 units"
+    }
+  }
 }
 
 // A point that repeats the one before it is skipped.

@@ -1,0 +1,1 @@
+[[0, 10], [60, 10], [60, 40]]
