@@ -3,8 +3,16 @@ import ./plane { Point, Segment }
 
 pub data Bounds { low: Point, high: Point }
 
+pub spec fn encloses(outer: Bounds, inner: Bounds) -> Bool {
+  outer.low.x <= inner.low.x
+    and outer.low.y <= inner.low.y
+    and inner.high.x <= outer.high.x
+    and inner.high.y <= outer.high.y
+}
+
 pub fn Bounds.around(points: [Point]) -> Bounds {
   require points.size >= 1
+  claim every point in points { encloses(result, Bounds { low: point, high: point }) }
 
   var bounds = Bounds { low: points[0], high: points[0] }
   for point in points { bounds = bounds.union(Bounds { low: point, high: point }) }
@@ -22,6 +30,11 @@ pub fn Bounds.union(self, other: Bounds) -> Bounds {
 // every ticket on the map.
 pub fn Bounds.touches(self, segment: Segment) -> Bool {
   @overlaps_extent_of(segment) and @straddles_line_of(segment)
+}
+
+// This is why a search may skip all that's inside bounds that the segment doesn't touch.
+pub proof fn touches_outer(outer: Bounds, inner: Bounds, segment: Segment) {
+  claim if encloses(outer, inner) and inner.touches(segment) { outer.touches(segment) }
 }
 
 fn Bounds.overlaps_extent_of(self, segment: Segment) -> Bool {

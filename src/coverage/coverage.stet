@@ -39,6 +39,7 @@ pub DuplicateId is Shown {
 
 // A ticket's number is its position in `tickets`.
 pub type Index { tickets: List<Ticket>, tree: Tree }
+  claim @tree.is_sound()
 
 // Two tickets with one id are refused, since a stale copy could cover what the real one doesn't.
 pub fn Index.of(take all: List<Ticket>) -> Index fails DuplicateId {

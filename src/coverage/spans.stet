@@ -35,16 +35,54 @@ pub fn later(a: Fraction, b: Fraction) -> Fraction {
 
 pub data Span { from: Fraction, to: Fraction }
 
+// Spans are taken to leave out their last position. Rules about every position are then rules about
+// lengths, since no span or gap holds just one.
+pub spec fn holds(span: Span, at: Fraction) -> Bool {
+  not precedes(at, span.from) and precedes(at, span.to)
+}
+
+pub spec fn any_holds(all: [Span], at: Fraction) -> Bool {
+  any span in all { holds(span, at) }
+}
+
 // Returns the parts of the segment that none of the spans covers, in order.
 pub fn gaps_between(take covered: List<Span>) -> List<Span> {
+  // No gap is missed, however thin it is.
+  claim every at: Fraction {
+    if precedes(at, end) { any_holds(old covered, at) or any_holds(result, at) }
+  }
+
+  // No gap is made up.
+  claim every at: Fraction { not (any_holds(old covered, at) and any_holds(result, at)) }
+  claim every gap in result { precedes(gap.from, gap.to) }
+
   covered.sort_with((a, b) => a.from.is_before(b.from))
 
   var gaps = List<Span>(), reached = start
-  for span in covered {
+  for done, span in covered {
+    invariant every at: Fraction {
+      if precedes(at, reached) { any_holds(covered, at) or any_holds(gaps, at) }
+    }
+
+    invariant every i in 0..done { not precedes(reached, covered[i].to) }
+    invariant every gap in gaps {
+      precedes(gap.from, gap.to) and every other in covered { are_apart(gap, other) }
+    }
+
     if reached.is_before(span.from) { gaps.push(Span { from: reached, to: span.from }) }
     reached = later(reached, span.to)
   }
 
   if reached.is_before(end) { gaps.push(Span { from: reached, to: end }) }
   gaps
+}
+
+spec fn are_apart(a: Span, b: Span) -> Bool {
+  not precedes(a.from, b.to) or not precedes(b.from, a.to)
+}
+
+// Comparing cross products puts fractions in one order.
+pub proof fn order_is_linear(a: Fraction, b: Fraction, c: Fraction) {
+  about precedes(a, c), precedes(a, b)
+  claim if precedes(a, c) { precedes(a, b) or precedes(b, c) }
 }
