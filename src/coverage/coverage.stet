@@ -6,10 +6,10 @@
 pub module
 
 import ./bounds { Bounds }
-import ./pieces { Overlay, Piece }
+import ./pieces { Overlay, Piece, any_piece_holds }
 import ./plane { Segment }
 import ./polygons
-import ./spans { Fraction, Span }
+import ./spans { Fraction, Span, any_holds, precedes }
 import ./tickets
 import ./tree { Entry, Tree }
 import ./trenches
@@ -53,10 +53,30 @@ pub fn Index.of(take all: List<Ticket>) -> Index fails DuplicateId {
   Index { tickets: all, tree: Tree.of(entries) }
 }
 
+// Some ticket is valid, and this position is in a part of the segment that `clip` finds in its
+// area.
+spec fn Index.covers(self, segment: Segment, position: Fraction, at: Moment) -> Bool {
+  any ticket in @tickets {
+    tickets.is_valid(ticket, at)
+      and ticket.area.clip(segment) returns _
+      and any_holds(ticket.area.clip(segment), position)
+  }
+}
+
+spec fn Index.covers_all(self, legs: [trenches.Leg], at: Moment) -> Bool {
+  every leg in legs {
+    every position: Fraction {
+      if precedes(position, spans.end) { @covers(leg.segment, position, at) }
+    }
+  }
+}
+
 // Returns the stretches that no valid ticket covers, in order. The trench is wholly covered if
 // there are none. A stretch runs on around bends, and ends where cover begins or its reason
 // changes.
 pub fn Index.uncovered(self, trench: Trench, at: Moment) -> List<Stretch> {
+  claim if result.is_empty() { @covers_all(trench.legs, at) }
+
   @uncovered_among(trench, at, segment => @tree.touching(segment).map(entry => entry.number))
 }
 
@@ -67,9 +87,13 @@ fn Index.uncovered_among(
   at: Moment,
   candidates: fn(Segment) -> List<Int>,
 ) -> List<Stretch> {
+  claim if result.is_empty() { @covers_all(trench.legs, at) }
+
   var stretches = List<Stretch>()
   var reached: Fraction? = none  // This is where the last stretch ends, if that's on this leg.
-  for leg in trench.legs {
+  for done, leg in trench.legs {
+    invariant if stretches.is_empty() { @covers_all(trench.legs[..done], at) }
+
     for Piece { span, numbers } in @uncovered_pieces(leg.segment, at, candidates(leg.segment)) {
       reason = @reason(numbers, at)
       to = leg.distance_rounded_up(span.to)
@@ -91,8 +115,18 @@ fn Index.uncovered_among(
 }
 
 fn Index.uncovered_pieces(self, segment: Segment, at: Moment, candidates: [Int]) -> List<Piece> {
+  claim every position: Fraction {
+    if precedes(position, spans.end) {
+      any_piece_holds(result, position) or @covers(segment, position, at)
+    }
+  }
+
   var covered = List<Span>(), invalid = List<Int>()
   for number in candidates {
+    invariant every position: Fraction {
+      if any_holds(covered, position) { @covers(segment, position, at) }
+    }
+
     ticket = @tickets[number]
     if ticket.faults(at).is_empty() {
       covered += ticket.area.clip(segment)

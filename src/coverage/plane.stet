@@ -1,6 +1,8 @@
 // Points and segments on a flat map. All arithmetic is on whole billionths of the map's unit, so
 // nothing here rounds.
 
+must not panic
+
 // The range is what lets a product of two differences, and a sum of two of those, fit in an i128.
 pub type Coordinate = Decimal(9) where -1_000_000_000 <= it <= 1_000_000_000
 

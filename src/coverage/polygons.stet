@@ -49,6 +49,17 @@ internal fn Polygon.clip(self, segment: Segment) -> List<Span> {
 
 // Returns where an edge crosses the segment's line, or the segment's end if that's beyond it.
 fn crossing(segment: Segment, left: Point, right: Point) -> Fraction {
+  proved require segment.side_of(left) > 0 >= segment.side_of(right)
+  claim never panics
+
+  // Unless it's at an end of the segment, the crossing is exactly on the edge's line.
+  claim if 0 < result.part < result.whole {
+    line = Segment { from: right, to: left }
+    line.side_of(segment.from) * (result.whole - result.part)
+        + line.side_of(segment.to) * result.part
+      == 0
+  }
+
   edge = right.step_to(left)
   Fraction.nearest(segment.from.step_to(right).cross(edge), segment.direction().cross(edge))
 }
@@ -61,6 +72,8 @@ fn span_along(segment: Segment, first: Point, second: Point) -> Span {
 }
 
 fn position_along(segment: Segment, point: Point) -> Fraction {
+  claim never panics
+
   direction = segment.direction()
   Fraction.nearest(segment.from.step_to(point).dot(direction), direction.dot(direction))
 }
