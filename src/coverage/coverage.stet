@@ -43,6 +43,8 @@ pub type Index { tickets: List<Ticket>, tree: Tree }
 
 // Two tickets with one id are refused, since a stale copy could cover what the real one doesn't.
 pub fn Index.of(take all: List<Ticket>) -> Index fails DuplicateId {
+  claim if succeeds { identical(result.tickets, old all) }
+
   var ids = Set<Text>(), entries = List<Entry>()
   for number, ticket in all {
     if ids.has(ticket.id) { fail DuplicateId { id: ticket.id } }

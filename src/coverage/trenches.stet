@@ -31,8 +31,19 @@ pub TrenchError is Shown {
   }
 }
 
+spec fn has_leg(legs: [Leg], from: Point, to: Point) -> Bool {
+  any leg in legs { leg.segment.from == from and leg.segment.to == to }
+}
+
 // A point that repeats the one before it is skipped.
 pub fn Trench.through(path: [Point]) -> Trench fails TrenchError {
+  // No part of the path is left out.
+  claim if succeeds {
+    every at in 1..path.size {
+      path[at - 1] == path[at] or has_leg(result.legs, path[at - 1], path[at])
+    }
+  }
+
   var legs = List<Leg>(), total = TickBounds { low: 0, high: 0 }
   for at in 1..path.size {
     if path[at - 1] == path[at] { continue }
@@ -62,10 +73,14 @@ fn length_of(segment: Segment) -> TickBounds {
 pub fn Trench.length(self) -> Distance { @legs[@legs.size - 1].distance_rounded_up(spans.end) }
 
 pub fn Leg.distance_rounded_down(self, at: Fraction) -> Distance {
+  claim (result.units * ticks_per_billionth - @start.low) * at.whole <= @length.low * at.part
+
   distance(@start.low, @length.low, at, :floor)
 }
 
 pub fn Leg.distance_rounded_up(self, at: Fraction) -> Distance {
+  claim (result.units * ticks_per_billionth - @start.high) * at.whole >= @length.high * at.part
+
   distance(@start.high, @length.high, at, :ceiling)
 }
 
