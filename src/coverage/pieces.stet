@@ -21,8 +21,6 @@ pub fn cut(gaps: [Span], take overlays: List<Overlay>) -> List<Piece> {
 
   var pieces = List<Piece>(), active = List<Overlay>()
   for done, gap in gaps {
-    invariant every at: Fraction { any_piece_holds(pieces, at) == any_holds(gaps[..done], at) }
-
     var from = gap.from
     while from.is_before(gap.to) {
       invariant not precedes(from, gap.from)

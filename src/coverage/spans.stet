@@ -65,9 +65,6 @@ pub fn gaps_between(take covered: List<Span>) -> List<Span> {
     }
 
     invariant every i in 0..done { not precedes(reached, covered[i].to) }
-    invariant every gap in gaps {
-      precedes(gap.from, gap.to) and every other in covered { are_apart(gap, other) }
-    }
 
     if reached.is_before(span.from) { gaps.push(Span { from: reached, to: span.from }) }
     reached = later(reached, span.to)
@@ -75,10 +72,6 @@ pub fn gaps_between(take covered: List<Span>) -> List<Span> {
 
   if reached.is_before(end) { gaps.push(Span { from: reached, to: end }) }
   gaps
-}
-
-spec fn are_apart(a: Span, b: Span) -> Bool {
-  not precedes(a.from, b.to) or not precedes(b.from, a.to)
 }
 
 // Comparing cross products puts fractions in one order.

@@ -61,6 +61,7 @@ pub fn Tree.touching(self, segment: Segment) -> List<Entry> {
   match self {
     :leaf(entries) => entries.filter(entry => entry.bounds.touches(segment))
     :branch(whole, first, second) => {
+      // Skipping a branch loses nothing, since touching an entry means touching the branch.
       prove every entry: Entry {
         if @has(entry) and entry.bounds.touches(segment) { whole.touches(segment) }
       } by {
