@@ -17,3 +17,18 @@
 4. The index gives me the same answer as checking every ticket one by one.
 5. The distances that I'm given enclose the whole uncovered stretch, and never round it away.
 6. Each uncovered stretch names just the tickets that lie over it, and all that's wrong with each.
+
+## Other rules
+- A utility's name has to match exactly, case included. A response from one that wasn't notified is
+  ignored.
+- Two tickets with one id, or a polygon whose corners are all on one line, are refused, and then
+  there's no answer.
+- A ticket that expires before it starts is accepted, and is never valid.
+- A polygon is one ring, in either direction, which may repeat its first corner at the end. If the
+  ring crosses itself, ground that it goes around an even number of times is outside.
+- A trench is a line with no width, and needs two different points. A point that repeats the one
+  before it is skipped.
+- A stretch runs on around bends, and ends where cover begins or the tickets over it change. Its
+  tickets are listed in the order that they were given.
+- A ticket that touches a trench at a single point neither cuts a stretch nor is named by it.
+- Times count to the microsecond, and finer digits are dropped.
