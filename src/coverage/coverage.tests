@@ -130,3 +130,7 @@ test "they agree on a map that's nearly as large as coordinates allow" (seed: u3
 test "they agree on a fixed thousand worlds" {
   for seed in 0..1000 { expect_model_answer(seed, 0.1) }
 }
+
+test "they agree where a trench runs along a spike and past its tip" {
+  expect_model_answer(each(2523, 64257), each(1, 55_555_555.123456789))
+}

@@ -1,7 +1,7 @@
 // A slow, plain model of the spec on a small grid. It calls nothing of the library's.
 //
-// It cuts each leg wherever the line of any edge meets it, and checks the middle of each part
-// against every ticket, one by one.
+// It cuts each leg at every corner on it and wherever the line of any edge crosses it, and checks
+// the middle of each part against every ticket, one by one.
 import random
 
 pub type Spot = (Int, Int)
@@ -95,6 +95,7 @@ fn World.cuts(self, a: Spot, b: Spot) -> List<(Int, Int)> {
       q = ticket.ring[(at + 1) % ticket.ring.size]
       (near, far) = (turn(p, q, a), turn(p, q, b))
       if near * far < 0 { cuts.push((near.abs(), near.abs() + far.abs())) }
+      if is_on_edge(a, b, p) { cuts.push((steps(a, p), steps(a, b))) }
     }
   }
 
@@ -105,13 +106,18 @@ fn World.cuts(self, a: Spot, b: Spot) -> List<(Int, Int)> {
 
 fn turn(a: Spot, b: Spot, c: Spot) -> Int { (b.0 - a.0) * (c.1 - a.1) - (b.1 - a.1) * (c.0 - a.0) }
 
+fn steps(a: Spot, b: Spot) -> Int { (b.0 - a.0).abs() + (b.1 - a.1).abs() }
+
+fn is_on_edge(p: Spot, q: Spot, spot: Spot) -> Bool {
+  turn(p, q, spot) == 0 and steps(p, spot) + steps(spot, q) == steps(p, q)
+}
+
 fn contains(ring: [Spot], spot: Spot) -> Bool {
   var is_inside = false
   for at, p in ring {
     q = ring[(at + 1) % ring.size]
     (low, high) = if p.1 <= q.1 { (p, q) } else { (q, p) }
-    is_between = min(p.0, q.0) <= spot.0 <= max(p.0, q.0) and low.1 <= spot.1 <= high.1
-    if is_between and turn(p, q, spot) == 0 { return true }
+    if is_on_edge(p, q, spot) { return true }
     if low.1 <= spot.1 < high.1 and turn(low, high, spot) > 0 { is_inside = not is_inside }
   }
 

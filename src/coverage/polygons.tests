@@ -38,6 +38,12 @@ test "a segment passes through corners, or only touches one" {
   expect outside(diamond, (0, 10), (10, 10)) == "0-100"
 }
 
+test "a spike with no width is an edge like any other" {
+  spiked = polygon([(0, 0), (8, 0), (4, 0), (0, 4)])
+  expect outside(spiked, (0, 0), (10, 0)) == "80-100"
+  expect outside(spiked, (6, -1), (6, 1)) == "0-100"
+}
+
 test "ground that a ring goes around twice is outside it" {
   star = polygon([(0, 6), (10, 6), (2, 0), (5, 10), (8, 0)])
   expect outside(star, (5, 4), (5, 8)) == "0-50"
