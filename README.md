@@ -47,7 +47,7 @@ fn main() {
   index = Index.of([ticket])
   trench = Trench.through([Point { x: 0, y: 10 }, Point { x: 50, y: 10 }])
   for stretch in index.uncovered(trench, now) {
-    // This prints "30.000000000 to 50.000000000: no_ticket".
+    // This prints "30.000000000 to 50.000000000: no ticket".
     Console.print("{stretch.from} to {stretch.to}: {stretch.reason}")
   }
 }

@@ -29,7 +29,23 @@ pub data Stretch { from: Distance, to: Distance, reason: Reason }
 
 pub type Reason = no_ticket | invalid_tickets(List<InvalidTicket>)
 
+pub Reason is Shown {
+  fn text(self) -> Text {
+    match self {
+      :no_ticket => "no ticket"
+      :invalid_tickets(all) => all.map(ticket => ticket.text()).join(", ")
+    }
+  }
+}
+
 pub data InvalidTicket { id: Text, faults: List<Fault> }
+
+pub InvalidTicket is Shown {
+  fn text(self) -> Text {
+    faults = @faults.map(fault => fault.text()).join("; ")
+    "ticket {@id} ({faults})"
+  }
+}
 
 pub data DuplicateId { id: Text }
 
