@@ -25,7 +25,8 @@
   there's no answer.
 - A ticket that expires before it starts is accepted, and is never valid.
 - A polygon is one ring, in either direction, which may repeat its first corner at the end. If the
-  ring crosses itself, ground that it goes around an even number of times is outside.
+  ring crosses itself, ground that it goes around an even number of times is outside. Every edge is
+  inside, even that of a spike with no width.
 - A trench is a line with no width, and needs two different points. A point that repeats the one
   before it is skipped.
 - A stretch runs on around bends, and ends where cover begins or the tickets over it change. Its
