@@ -94,6 +94,22 @@ fn real_ticket(number: Int, plain: PlainTicket, unit: Distance) -> Ticket {
   }
 }
 
+fn real_reason(world: World, numbers: [Int]) -> Reason {
+  if numbers.is_empty() { return :no_ticket }
+
+  :invalid_tickets(numbers.map(number => {
+    plain = world.tickets[number]
+    faults = plain.faults().map(fault => match fault {
+      :too_early => Fault.not_started(now + 1h * plain.starts)
+      :too_late => Fault.expired(now + 1h * plain.expires)
+      :told_nobody => Fault.nobody_notified
+      :awaits(utility) => Fault.no_response("{utility}")
+    })
+
+    InvalidTicket { id: "{number}", faults }
+  }))
+}
+
 // `unit` is the size of the grid's squares on the map.
 fn expect_model_answer(seed: Int, unit: Distance) {
   var world = World.random(seed)
@@ -114,8 +130,7 @@ fn expect_model_answer(seed: Int, unit: Distance) {
     expect stretch.from < stretch.to
     expect -slack <= expected[at].from - F64(stretch.from) / F64(unit) <= billionth + slack
     expect -slack <= F64(stretch.to) / F64(unit) - expected[at].to <= billionth + slack
-    ids = if stretch.reason is :invalid_tickets(over) { over.map(ticket => ticket.id) } else { [] }
-    expect ids == expected[at].numbers.map(number => "{number}")
+    expect stretch.reason == real_reason(world, expected[at].numbers)
   }
 }
 

@@ -15,6 +15,8 @@ pub data PlainTicket {
   responses: List<(Int, Int)>,
 }
 
+pub type PlainFault = too_early | too_late | told_nobody | awaits(utility: Int)
+
 pub data PlainStretch { from: F64, to: F64, numbers: List<Int> }
 
 pub data World { tickets: List<PlainTicket>, path: List<Spot> }
@@ -62,7 +64,7 @@ pub fn World.uncovered(self) -> List<PlainStretch> {
         contains(@tickets[number].ring.map(((x, y)) => (x * scale, y * scale)), middle)
       })
 
-      is_uncovered = not numbers.any(number => @tickets[number].is_valid())
+      is_uncovered = not numbers.any(number => @tickets[number].faults().is_empty())
       to = walked + length * value(high)
       if is_uncovered and was_uncovered and stretches[stretches.size - 1].numbers == numbers {
         stretches[stretches.size - 1].to = to
@@ -79,10 +81,18 @@ pub fn World.uncovered(self) -> List<PlainStretch> {
   stretches
 }
 
-fn PlainTicket.is_valid(self) -> Bool {
-  @starts <= 0 < @expires
-    and not @notified.is_empty()
-    and @notified.all(utility => @responses.any(((from, hour)) => from == utility and hour <= 0))
+pub fn PlainTicket.faults(self) -> List<PlainFault> {
+  var faults = List<PlainFault>()
+  if @starts > 0 { faults.push(:too_early) }
+  if @expires <= 0 { faults.push(:too_late) }
+  if @notified.is_empty() { faults.push(:told_nobody) }
+  for utility in @notified {
+    if not @responses.any(((from, hour)) => from == utility and hour <= 0) {
+      faults.push(:awaits(utility))
+    }
+  }
+
+  faults
 }
 
 // These fractions are so small that their floats are equal only if they are.
