@@ -1,3 +1,4 @@
+import big { Integer }
 import ./model { PlainTicket, Spot, World }
 import ./shapes { Pair, notched, points, polygon, rectangle }
 
@@ -74,17 +75,15 @@ test "two tickets with one id are refused" {
   expect Index.of([valid("A", notched()), expired("A", notched())]) fails DuplicateId { id: "A" }
 }
 
-fn scaled(spots: [Spot], unit: Distance) -> List<Point> {
-  spots.map(((x, y)) => Point {
-    x: Coordinate.units(x * unit.units),
-    y: Coordinate.units(y * unit.units),
-  })
+// The model's unit is a billionth of the map's.
+fn real_points(spots: [Spot]) -> List<Point> {
+  spots.map(((x, y)) => Point { x: Coordinate.units(x), y: Coordinate.units(y) })
 }
 
-fn real_ticket(number: Int, plain: PlainTicket, unit: Distance) -> Ticket {
+fn real_ticket(number: Int, plain: PlainTicket) -> Ticket {
   Ticket {
     id: "{number}",
-    area: Polygon.of(scaled(plain.ring, unit)) else panic("flat rings were dropped"),
+    area: Polygon.of(real_points(plain.ring)) else panic("flat rings were dropped"),
     starts: now + 1h * plain.starts,
     expires: now + 1h * plain.expires,
     notified: plain.notified.map(utility => "{utility}"),
@@ -111,41 +110,50 @@ fn real_reason(world: World, numbers: [Int]) -> Reason {
 }
 
 // `unit` is the size of the grid's squares on the map.
-fn expect_model_answer(seed: Int, unit: Distance) {
-  var world = World.random(seed)
-  world.tickets.retain(plain => Polygon.of(scaled(plain.ring, unit)) is not none)
+fn on_grid(seed: Int, unit: Distance) -> World { World.random(seed).scaled(unit.units) }
+
+fn in_model_parts(distance: Distance) -> Integer {
+  Integer.from_int(distance.units).mul_int(model.fineness)
+}
+
+// A distance is rounded outward by up to a billionth, and a billionth of that for each leg.
+fn is_rounding(excess: Integer, trench: Trench) -> Bool {
+  most = model.fineness + model.fineness / 1_000_000_000 * trench.legs.size
+  excess.sign() >= 0 and excess.compare(Integer.from_int(most)) < 0
+}
+
+fn expect_model_answer(take world: World) {
+  world.tickets.retain(plain => Polygon.of(real_points(plain.ring)) is not none)
   if world.path.all(spot => spot == world.path[0]) { return }
 
   numbers = List.filled_by(world.tickets.size, number => number)
-  index = Index.of(numbers.map(number => real_ticket(number, world.tickets[number], unit)))
-  trench = Trench.through(scaled(world.path, unit))
+  index = Index.of(numbers.map(number => real_ticket(number, world.tickets[number])))
+  trench = Trench.through(real_points(world.path))
   stretches = index.uncovered(trench, now)
   expect stretches == index.uncovered_among(trench, now, _ => numbers)
 
-  // A distance is rounded outward by up to a billionth. The slack is for the model's floats.
-  (billionth, slack) = (1e-9 / F64(unit), 1e-12)
   expected = world.uncovered()
   expect stretches.size == expected.size
   for at, stretch in stretches {
     expect stretch.from < stretch.to
-    expect -slack <= expected[at].from - F64(stretch.from) / F64(unit) <= billionth + slack
-    expect -slack <= F64(stretch.to) / F64(unit) - expected[at].to <= billionth + slack
+    expect is_rounding(expected[at].from.sub(in_model_parts(stretch.from)), trench)
+    expect is_rounding(in_model_parts(stretch.to).sub(expected[at].to), trench)
     expect stretch.reason == real_reason(world, expected[at].numbers)
   }
 }
 
 test "the index, a scan of every ticket and the model agree" (seed: u32) {
-  expect_model_answer(seed, 1)
+  expect_model_answer(on_grid(seed, 1))
 }
 
 test "they agree on a map that's nearly as large as coordinates allow" (seed: u32) {
-  expect_model_answer(seed, 55_555_555.123456789)
+  expect_model_answer(on_grid(seed, 55_555_555.123456789))
 }
 
 test "they agree on a fixed thousand worlds" {
-  for seed in 0..1000 { expect_model_answer(seed, 0.1) }
+  for seed in 0..1000 { expect_model_answer(on_grid(seed, 0.1)) }
 }
 
 test "they agree where a trench runs along a spike and past its tip" {
-  expect_model_answer(each(2523, 64257), each(1, 55_555_555.123456789))
+  expect_model_answer(on_grid(each(2523, 64257), each(1, 55_555_555.123456789)))
 }

@@ -1,7 +1,8 @@
-// A slow, plain model of the spec on a small grid. It calls nothing of the library's.
+// A slow, plain model of the spec, in exact arithmetic. It calls nothing of the library's.
 //
 // It cuts each leg at every corner on it and wherever the line of any edge crosses it, and checks
 // the middle of each part against every ticket, one by one.
+import big { Integer }
 import random
 
 pub type Spot = (Int, Int)
@@ -17,7 +18,10 @@ pub data PlainTicket {
 
 pub type PlainFault = too_early | too_late | told_nobody | awaits(utility: Int)
 
-pub data PlainStretch { from: F64, to: F64, numbers: List<Int> }
+// A distance is counted in this many parts of a spot's unit, and rounded outward.
+pub const fineness = 1_000_000_000_000_000_000
+
+pub data PlainStretch { from: Integer, to: Integer, numbers: List<Int> }
 
 pub data World { tickets: List<PlainTicket>, path: List<Spot> }
 
@@ -47,38 +51,58 @@ fn random_spots(edit rng: random.Rng, count: Int, corner: Spot, side: Int) -> Li
   List.filled_by(count, _ => (corner.0 + rng.below(side), corner.1 + rng.below(side)))
 }
 
+pub fn World.scaled(self, factor: Int) -> World {
+  World {
+    tickets: @tickets.map(ticket => PlainTicket { ..ticket, ring: scaled(ticket.ring, factor) }),
+    path: scaled(@path, factor),
+  }
+}
+
+fn scaled(spots: [Spot], factor: Int) -> List<Spot> {
+  spots.map(((x, y)) => (x * factor, y * factor))
+}
+
 pub fn World.uncovered(self) -> List<PlainStretch> {
-  var stretches = List<PlainStretch>(), walked = 0.0, was_uncovered = false
+  var stretches = List<PlainStretch>(), was_uncovered = false
+  var walked_least = Integer.from_int(0), walked_most = Integer.from_int(0)
   for at in 1..@path.size {
     (a, b) = (@path[at - 1], @path[at])
     if a == b { continue }
 
-    (dx, dy) = (b.0 - a.0, b.1 - a.1)
-    length = F64(dx * dx + dy * dy).sqrt()
+    (least, most) = length_bounds(a, b)
     cuts = @cuts(a, b)
     for cut in 1..cuts.size {
       (low, high) = (cuts[cut - 1], cuts[cut])
-      (part, scale) = (low.0 * high.1 + high.0 * low.1, 2 * low.1 * high.1)
-      middle = (a.0 * scale + dx * part, a.1 * scale + dy * part)
-      numbers = List.filled_by(@tickets.size, number => number).filter(number => {
-        contains(@tickets[number].ring.map(((x, y)) => (x * scale, y * scale)), middle)
-      })
+      middle = Between { a, b, share: low.halfway_to(high) }
+      numbers = List
+        .filled_by(@tickets.size, number => number)
+        .filter(number => { contains(@tickets[number].ring, middle) })
 
       is_uncovered = not numbers.any(number => @tickets[number].faults().is_empty())
-      to = walked + length * value(high)
+      from = walked_least.add(low.of(least, :floor))
+      to = walked_most.add(high.of(most, :ceiling))
       if is_uncovered and was_uncovered and stretches[stretches.size - 1].numbers == numbers {
         stretches[stretches.size - 1].to = to
       } else if is_uncovered {
-        stretches.push(PlainStretch { from: walked + length * value(low), to, numbers })
+        stretches.push(PlainStretch { from, to, numbers })
       }
 
       was_uncovered = is_uncovered
     }
 
-    walked += length
+    walked_least = walked_least.add(least)
+    walked_most = walked_most.add(most)
   }
 
   stretches
+}
+
+fn length_bounds(a: Spot, b: Spot) -> (Integer, Integer) {
+  dx = Integer.from_int(b.0 - a.0).mul_int(fineness)
+  dy = Integer.from_int(b.1 - a.1).mul_int(fineness)
+  squared = dx.mul(dx).add(dy.mul(dy))
+  root = squared.magnitude.sqrt().to_integer()
+  (root, if root.mul(root) == squared { root } else { root.add_int(1) })
 }
 
 pub fn PlainTicket.faults(self) -> List<PlainFault> {
@@ -95,40 +119,85 @@ pub fn PlainTicket.faults(self) -> List<PlainFault> {
   faults
 }
 
-// These fractions are so small that their floats are equal only if they are.
-fn value(fraction: (Int, Int)) -> F64 { F64(fraction.0) / F64(fraction.1) }
+// How far along a leg something is.
+data Share { part: Integer, whole: Integer }
 
-fn World.cuts(self, a: Spot, b: Spot) -> List<(Int, Int)> {
-  var cuts: List<(Int, Int)> = [(0, 1), (1, 1)]
+fn share(part: i128, whole: i128) -> Share {
+  Share { part: Integer.from_i128(part), whole: Integer.from_i128(whole) }
+}
+
+fn Share.compare(self, other: Share) -> Int {
+  @part.mul(other.whole).compare(other.part.mul(@whole))
+}
+
+fn Share.halfway_to(self, other: Share) -> Share {
+  Share {
+    part: @part.mul(other.whole).add(other.part.mul(@whole)),
+    whole: @whole.mul(other.whole).mul_int(2),
+  }
+}
+
+fn Share.of(self, length: Integer, rounding: Round) -> Integer {
+  length.mul(@part).div_rounded(@whole, rounding) else panic("a whole isn't 0")
+}
+
+fn World.cuts(self, a: Spot, b: Spot) -> List<Share> {
+  var cuts: List<Share> = [share(0, 1), share(1, 1)]
   for ticket in @tickets {
     for at, p in ticket.ring {
       q = ticket.ring[(at + 1) % ticket.ring.size]
       (near, far) = (turn(p, q, a), turn(p, q, b))
-      if near * far < 0 { cuts.push((near.abs(), near.abs() + far.abs())) }
-      if is_on_edge(a, b, p) { cuts.push((steps(a, p), steps(a, b))) }
+      if near.sign() * far.sign() < 0 { cuts.push(share(near.abs(), near.abs() + far.abs())) }
+      if turn(a, b, p) == 0 and steps(a, p) + steps(p, b) == steps(a, b) {
+        cuts.push(share(steps(a, p), steps(a, b)))
+      }
     }
   }
 
-  cuts.sort_by(value)
-  cuts.dedup_by(value)
-  cuts
+  cuts.sort_with((first, second) => first.compare(second) < 0)
+
+  var distinct: List<Share> = [cuts[0]]
+  for at in 1..cuts.size {
+    if cuts[at - 1].compare(cuts[at]) < 0 { distinct.push(cuts[at]) }
+  }
+
+  distinct
 }
 
-fn turn(a: Spot, b: Spot, c: Spot) -> Int { (b.0 - a.0) * (c.1 - a.1) - (b.1 - a.1) * (c.0 - a.0) }
+fn turn(a: Spot, b: Spot, c: Spot) -> i128 {
+  i128(b.0 - a.0) * (c.1 - a.1) - i128(b.1 - a.1) * (c.0 - a.0)
+}
 
 fn steps(a: Spot, b: Spot) -> Int { (b.0 - a.0).abs() + (b.1 - a.1).abs() }
 
-fn is_on_edge(p: Spot, q: Spot, spot: Spot) -> Bool {
-  turn(p, q, spot) == 0 and steps(p, spot) + steps(spot, q) == steps(p, q)
+// A point that's strictly between a and b.
+data Between { a: Spot, b: Spot, share: Share }
+
+// Returns the sign at this point of a measure that changes evenly along any line.
+fn Between.sign_of(self, measure: fn(Spot) -> i128) -> Int {
+  (at_a, at_b) = (measure(@a), measure(@b))
+  if at_a.sign() * at_b.sign() >= 0 { return Int((at_a + at_b).sign()) }
+
+  change = Integer.from_i128(at_b - at_a).mul(@share.part)
+  Integer.from_i128(at_a).mul(@share.whole).add(change).sign()
 }
 
-fn contains(ring: [Spot], spot: Spot) -> Bool {
+// Returns the signs of how far this point is east and north of the spot.
+fn Between.bearing_from(self, spot: Spot) -> (Int, Int) {
+  (@sign_of(end => i128(end.0 - spot.0)), @sign_of(end => i128(end.1 - spot.1)))
+}
+
+fn contains(ring: [Spot], point: Between) -> Bool {
   var is_inside = false
   for at, p in ring {
     q = ring[(at + 1) % ring.size]
     (low, high) = if p.1 <= q.1 { (p, q) } else { (q, p) }
-    if is_on_edge(p, q, spot) { return true }
-    if low.1 <= spot.1 < high.1 and turn(low, high, spot) > 0 { is_inside = not is_inside }
+    (from_low, from_high) = (point.bearing_from(low), point.bearing_from(high))
+    if from_low.1 < 0 or from_high.1 > 0 { continue }
+
+    side = point.sign_of(end => turn(low, high, end))
+    if side == 0 and from_low.0 * from_high.0 <= 0 { return true }
+    if side > 0 and from_high.1 < 0 { is_inside = not is_inside }
   }
 
   is_inside
