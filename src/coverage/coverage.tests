@@ -157,3 +157,14 @@ test "they agree on a fixed thousand worlds" {
 test "they agree where a trench runs along a spike and past its tip" {
   expect_model_answer(on_grid(each(2523, 64257), each(1, 55_555_555.123456789)))
 }
+
+test "they agree where corners miss by a billionth" (seed: u32, nudges: u32) {
+  unit: Distance = each(0.000000003, 1, 55_555_555.123456789)
+  expect_model_answer(on_grid(seed, unit).nudged(nudges))
+}
+
+test "they agree on a fixed five hundred worlds of near misses" {
+  for seed in 0..500 {
+    expect_model_answer(on_grid(seed, 55_555_555.123456789).nudged(seed))
+  }
+}

@@ -62,6 +62,23 @@ fn scaled(spots: [Spot], factor: Int) -> List<Spot> {
   spots.map(((x, y)) => (x * factor, y * factor))
 }
 
+// Moves some of the corners and bends by one unit, which turns shared edges into slivers and hits
+// into near misses.
+pub fn World.nudged(self, seed: Int) -> World {
+  var rng = random.new(seed), world = copy self
+  for edit ticket in world.tickets { nudge(edit rng, edit ticket.ring) }
+  nudge(edit rng, edit world.path)
+  world
+}
+
+fn nudge(edit rng: random.Rng, edit spots: [Spot]) {
+  for edit spot in spots {
+    if rng.chance(0.5) {
+      spot = (spot.0 + rng.between(-1, 1), spot.1 + rng.between(-1, 1))
+    }
+  }
+}
+
 pub fn World.uncovered(self) -> List<PlainStretch> {
   var stretches = List<PlainStretch>(), was_uncovered = false
   var walked_least = Integer.from_int(0), walked_most = Integer.from_int(0)
