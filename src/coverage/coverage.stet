@@ -57,12 +57,26 @@ pub DuplicateId is Shown {
 pub type Index { tickets: List<Ticket>, tree: Tree }
   claim @tree.is_sound()
 
+spec fn has_distinct_ids(all: [Ticket]) -> Bool {
+  every j in 0..all.size {
+    every i in 0..j { all[i].id != all[j].id }
+  }
+}
+
 // Two tickets with one id are refused, since a stale copy could cover what the real one doesn't.
 pub fn Index.of(take all: List<Ticket>) -> Index fails DuplicateId {
   claim if succeeds { identical(result.tickets, old all) }
+  claim succeeds == has_distinct_ids(old all)
 
   var ids = Set<Text>(), entries = List<Entry>()
   for number, ticket in all {
+    invariant every id in ids {
+      any i in 0..number { all[i].id == id }
+    }
+
+    invariant every i in 0..number { ids.has(all[i].id) }
+    invariant has_distinct_ids(all[..number])
+
     if ids.has(ticket.id) { fail DuplicateId { id: ticket.id } }
     ids.add(ticket.id)
     entries.push(Entry { bounds: Bounds.around(ticket.area.corners), number })

@@ -8,6 +8,8 @@ pub type Polygon { pub readonly corners: List<Point> } where corners.size >= 1
 
 // Returns none if all the corners are on one line. The last corner may repeat the first.
 pub fn Polygon.of(take corners: List<Point>) -> Polygon? {
+  claim if result is some(polygon) { polygon.corners == old corners }
+
   from = try corners.first()
   to = try corners.first_where(corner => corner != from)
   line = Segment { from, to }

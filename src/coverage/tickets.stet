@@ -40,9 +40,29 @@ pub spec fn is_valid(ticket: Ticket, at: Moment) -> Bool {
     }
 }
 
+pub spec fn has_fault(ticket: Ticket, fault: Fault, at: Moment) -> Bool {
+  match fault {
+    :not_started(starts) => starts == ticket.starts and at < starts
+    :expired(expires) => expires == ticket.expires and expires <= at
+    :nobody_notified => ticket.notified.size == 0
+    :no_response(utility) => ticket.notified.has(utility) and every response in ticket.responses {
+      response.utility != utility or at < response.received
+    }
+  }
+}
+
+// The list has each of the ticket's faults once, and nothing else.
+pub spec fn lists_faults(faults: [Fault], ticket: Ticket, at: Moment) -> Bool {
+  (every fault: Fault { faults.has(fault) == has_fault(ticket, fault, at) })
+    and every j in 0..faults.size {
+      every i in 0..j { faults[i] != faults[j] }
+    }
+}
+
 // Returns all that's wrong with the ticket at this time. It covers its area if there's nothing.
 pub fn Ticket.faults(self, at: Moment) -> List<Fault> {
   claim result.is_empty() == is_valid(self, at)
+  claim lists_faults(result, self, at)
 
   var faults = List<Fault>()
   if at < @starts { faults.push(:not_started(@starts)) }
