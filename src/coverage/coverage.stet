@@ -9,6 +9,7 @@ import ./bounds { Bounds }
 import ./pieces { Overlay, Piece, any_piece_holds }
 import ./plane { Segment }
 import ./polygons
+import ./rings { contains, spot_at }
 import ./spans { Fraction, Span, any_holds, precedes }
 import ./tickets
 import ./tree { Entry, Tree }
@@ -85,13 +86,10 @@ pub fn Index.of(take all: List<Ticket>) -> Index fails DuplicateId {
   Index { tickets: all, tree: Tree.of(entries) }
 }
 
-// Some ticket is valid, and this position is in a part of the segment that `clip` finds in its
-// area.
+// The ground at this position is inside some valid ticket.
 spec fn Index.covers(self, segment: Segment, position: Fraction, at: Moment) -> Bool {
   any ticket in @tickets {
-    tickets.is_valid(ticket, at)
-      and ticket.area.clip(segment) returns _
-      and any_holds(ticket.area.clip(segment), position)
+    tickets.is_valid(ticket, at) and contains(ticket.area.corners, spot_at(segment, position))
   }
 }
 
@@ -156,7 +154,9 @@ fn Index.uncovered_pieces(self, segment: Segment, at: Moment, candidates: [Int])
   var covered = List<Span>(), invalid = List<Int>()
   for number in candidates {
     invariant every position: Fraction {
-      if any_holds(covered, position) { @covers(segment, position, at) }
+      if precedes(position, spans.end) and any_holds(covered, position) {
+        @covers(segment, position, at)
+      }
     }
 
     ticket = @tickets[number]

@@ -1,6 +1,7 @@
 // The area of a ticket, and the parts of a segment that lie in it.
 import ./plane { Point, Segment }
-import ./spans { Fraction, Span }
+import ./rings { Edge, arrow, cross, dot, edges, heading, lies_over, ray_crossings, spot_at }
+import ./spans { Fraction, Span, any_holds, holds, precedes }
 
 // One ring of corners, in either direction. A point is in the polygon if it's on the ring, or if a
 // ray from it crosses the ring an odd number of times.
@@ -21,11 +22,41 @@ pub fn Polygon.of(take corners: List<Point>) -> Polygon? {
 // Returns the parts of the segment that are in the polygon. They may overlap, and are in no order.
 // A point where the two only touch has no length, and is left out.
 internal fn Polygon.clip(self, segment: Segment) -> List<Span> {
+  claim every at: Fraction {
+    if precedes(at, spans.end) { any_holds(result, at) == lies_over(@corners, segment, at) }
+  }
+
   var inside = List<Span>(), crossings = List<Fraction>()
   var previous = @corners[@corners.size - 1]
   var previous_side = segment.side_of(previous)
-  for corner in @corners {
+  spec first_side = previous_side
+  for done, corner in @corners {
+    invariant previous == @corners[if done == 0 { @corners.size - 1 } else { done - 1 }]
+    invariant previous_side == segment.side_of(previous)
+    invariant (crossings.size % 2 == 0) == ((previous_side > 0) == (first_side > 0))
+    invariant every at: Fraction {
+      if precedes(at, spans.end) {
+        any_holds(inside, at) == any edge in edges(@corners)[..done] {
+          edge.leads_on(spot_at(segment, at), heading(segment))
+        }
+      }
+    }
+
+    invariant every at: Fraction {
+      if precedes(at, spans.end) {
+        spans.count_after(crossings, at)
+          == ray_crossings(edges(@corners)[..done], spot_at(segment, at), heading(segment))
+      }
+    }
+
     side = segment.side_of(corner)
+    prove edges(@corners)[done] == Edge { from: previous, to: corner }
+    prove every at: Fraction {
+      is_seen_from(segment, at, previous) and is_seen_from(segment, at, corner)
+    } by {
+      side_is_the_same_all_along(segment, at, previous)
+      side_is_the_same_all_along(segment, at, corner)
+    }
 
     // A corner on the line counts as being to its right, as if the line lay a hair to the left. So
     // no corner is a special case, and all that's lost is the edges along the line itself.
@@ -42,9 +73,7 @@ internal fn Polygon.clip(self, segment: Segment) -> List<Span> {
   }
 
   // The whole line begins outside the polygon, so it enters and leaves by turns.
-  crossings.sort_with((a, b) => a.is_before(b))
-  for pair in crossings.chunks(2) { inside.push(Span { from: pair[0], to: pair[1] }) }
-
+  inside += spans.between_pairs(crossings)
   inside.retain(span => span.from.is_before(span.to))
   inside
 }
@@ -62,12 +91,27 @@ fn crossing(segment: Segment, left: Point, right: Point) -> Fraction {
       == 0
   }
 
+  claim every at: Fraction {
+    if precedes(at, spans.end) {
+      precedes(at, result)
+        == (cross(arrow(spot_at(segment, at), right), arrow(spot_at(segment, at), left)) > 0)
+    }
+  }
+
   edge = right.step_to(left)
   Fraction.nearest(segment.from.step_to(right).cross(edge), segment.direction().cross(edge))
 }
 
 // Returns the part of the segment that's between two points on its line.
 fn span_along(segment: Segment, first: Point, second: Point) -> Span {
+  claim every at: Fraction {
+    if precedes(at, spans.end) {
+      (spot, way) = (spot_at(segment, at), heading(segment))
+      holds(result, at)
+        == ((dot(way, arrow(spot, first)) > 0) != (dot(way, arrow(spot, second)) > 0))
+    }
+  }
+
   a = position_along(segment, first)
   b = position_along(segment, second)
   Span { from: spans.earlier(a, b), to: spans.later(a, b) }
@@ -75,7 +119,24 @@ fn span_along(segment: Segment, first: Point, second: Point) -> Span {
 
 fn position_along(segment: Segment, point: Point) -> Fraction {
   claim never panics
+  claim every at: Fraction {
+    if precedes(at, spans.end) {
+      precedes(at, result) == (dot(heading(segment), arrow(spot_at(segment, at), point)) > 0)
+    }
+  }
 
   direction = segment.direction()
   Fraction.nearest(segment.from.step_to(point).dot(direction), direction.dot(direction))
+}
+
+spec fn is_seen_from(segment: Segment, at: Fraction, corner: Point) -> Bool {
+  seen = cross(heading(segment), arrow(spot_at(segment, at), corner))
+  (seen > 0) == (segment.side_of(corner) > 0) and (seen == 0) == (segment.side_of(corner) == 0)
+}
+
+proof fn side_is_the_same_all_along(segment: Segment, at: Fraction, corner: Point) {
+  claim is_seen_from(segment, at, corner)
+
+  prove cross(heading(segment), arrow(spot_at(segment, at), corner))
+    == segment.side_of(corner) * at.whole
 }

@@ -100,6 +100,7 @@ pub spec fn Edge.grazes(self, segment: Segment, at: Fraction) -> Bool {
 
 // A ring lies over just the positions that it contains, apart from some that its edges graze.
 pub proof fn lies_over_what_it_contains(corners: [Point], segment: Segment, at: Fraction) {
+  about lies_over(corners, segment, at)
   claim if lies_over(corners, segment, at) { contains(corners, spot_at(segment, at)) }
   claim if contains(corners, spot_at(segment, at)) {
     lies_over(corners, segment, at) or any edge in edges(corners) { edge.grazes(segment, at) }

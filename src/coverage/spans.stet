@@ -11,6 +11,9 @@ pub const end = Fraction { part: 1, whole: 1 }
 // end.
 pub fn Fraction.nearest(part: i128, whole: i128) -> Fraction {
   require whole >= 1
+  claim every at: Fraction {
+    if precedes(at, end) { precedes(at, result) == (at.part * whole < part * at.whole) }
+  }
 
   if part <= 0 { start } else if part >= whole { end } else { Fraction { part, whole } }
 }
@@ -43,6 +46,36 @@ pub spec fn holds(span: Span, at: Fraction) -> Bool {
 
 pub spec fn any_holds(all: [Span], at: Fraction) -> Bool {
   any span in all { holds(span, at) }
+}
+
+pub spec fn count_after(all: [Fraction], at: Fraction) -> Int {
+  all.count(position => precedes(at, position))
+}
+
+// Returns the spans from the first of the positions to the second, the third to the fourth, and so
+// on.
+pub fn between_pairs(take ends: List<Fraction>) -> List<Span> {
+  proved require ends.size % 2 == 0
+  claim every at: Fraction {
+    any_holds(result, at) == (count_after(old ends, at) % 2 == 1)
+  }
+
+  ends.sort_with((a, b) => a.is_before(b))
+
+  var between = List<Span>()
+  for pair in 0..ends.size / 2 {
+    invariant every at: Fraction {
+      any_holds(between, at) == (count_after(ends[..2 * pair], at) % 2 == 1)
+    }
+
+    invariant every at: Fraction {
+      if any_holds(between, at) { pair > 0 and precedes(at, ends[2 * pair - 1]) }
+    }
+
+    between.push(Span { from: ends[2 * pair], to: ends[2 * pair + 1] })
+  }
+
+  between
 }
 
 // Returns the parts of the segment that none of the spans covers, in order.
