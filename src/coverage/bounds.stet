@@ -1,5 +1,9 @@
 // Upright rectangles, which stand in for polygons in the index.
 import ./plane { Point, Segment }
+import ./rings { Arrow, Spot, arrow, contains, spot_at }
+import ./spans { Fraction }
+
+part proofs/bounds
 
 pub data Bounds { low: Point, high: Point }
 
@@ -10,9 +14,13 @@ pub spec fn encloses(outer: Bounds, inner: Bounds) -> Bool {
     and inner.high.y <= outer.high.y
 }
 
+pub spec fn surrounds(bounds: Bounds, points: [Point]) -> Bool {
+  every point in points { encloses(bounds, Bounds { low: point, high: point }) }
+}
+
 pub fn Bounds.around(points: [Point]) -> Bounds {
   require points.size >= 1
-  claim every point in points { encloses(result, Bounds { low: point, high: point }) }
+  claim surrounds(result, points)
 
   var bounds = Bounds { low: points[0], high: points[0] }
   for point in points { bounds = bounds.union(Bounds { low: point, high: point }) }
@@ -35,6 +43,15 @@ pub fn Bounds.touches(self, segment: Segment) -> Bool {
 // This is why a search may skip all that's inside bounds that the segment doesn't touch.
 pub proof fn touches_outer(outer: Bounds, inner: Bounds, segment: Segment) {
   claim if encloses(outer, inner) and inner.touches(segment) { outer.touches(segment) }
+}
+
+// And this is why it may skip a ticket whose own bounds the segment doesn't touch.
+pub proof fn touches_around_ring(bounds: Bounds, corners: [Point], segment: Segment, at: Fraction) {
+  require surrounds(bounds, corners), contains(corners, spot_at(segment, at))
+  claim bounds.touches(segment)
+
+  has_ground_of_ring(bounds, corners, spot_at(segment, at))
+  touches_where_it_has(bounds, segment, at)
 }
 
 fn Bounds.overlaps_extent_of(self, segment: Segment) -> Bool {

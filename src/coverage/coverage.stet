@@ -5,11 +5,11 @@
 
 pub module
 
-import ./bounds { Bounds }
+import ./bounds { Bounds, surrounds }
 import ./pieces { Overlay, Piece, any_piece_holds }
 import ./plane { Segment }
 import ./polygons
-import ./rings { contains, spot_at }
+import ./rings { contains, lies_over, spot_at }
 import ./spans { Fraction, Span, any_holds, precedes }
 import ./tickets
 import ./tree { Entry, Tree }
@@ -57,6 +57,15 @@ pub DuplicateId is Shown {
 // A ticket's number is its position in `tickets`.
 pub type Index { tickets: List<Ticket>, tree: Tree }
   claim @tree.is_sound()
+  claim every entry: Entry {
+    if @tree.has(entry) { 0 <= entry.number < @tickets.size }
+  }
+  // The tree has every ticket, under bounds that enclose it.
+  claim every number, ticket in @tickets {
+    any entry: Entry {
+      @tree.has(entry) and entry.number == number and surrounds(entry.bounds, ticket.area.corners)
+    }
+  }
 
 spec fn has_distinct_ids(all: [Ticket]) -> Bool {
   every j in 0..all.size {
@@ -77,6 +86,10 @@ pub fn Index.of(take all: List<Ticket>) -> Index fails DuplicateId {
 
     invariant every i in 0..number { ids.has(all[i].id) }
     invariant has_distinct_ids(all[..number])
+    invariant entries.size == number
+    invariant every i, entry in entries {
+      entry.number == i and surrounds(entry.bounds, all[i].area.corners)
+    }
 
     if ids.has(ticket.id) { fail DuplicateId { id: ticket.id } }
     ids.add(ticket.id)
@@ -107,24 +120,12 @@ spec fn Index.covers_all(self, legs: [trenches.Leg], at: Moment) -> Bool {
 pub fn Index.uncovered(self, trench: Trench, at: Moment) -> List<Stretch> {
   claim if result.is_empty() { @covers_all(trench.legs, at) }
 
-  @uncovered_among(trench, at, segment => @tree.touching(segment).map(entry => entry.number))
-}
-
-// `candidates` gives the numbers of the tickets that a segment has to be checked against.
-fn Index.uncovered_among(
-  self,
-  trench: Trench,
-  at: Moment,
-  candidates: fn(Segment) -> List<Int>,
-) -> List<Stretch> {
-  claim if result.is_empty() { @covers_all(trench.legs, at) }
-
   var stretches = List<Stretch>()
   var reached: Fraction? = none  // This is where the last stretch ends, if that's on this leg.
   for done, leg in trench.legs {
     invariant if stretches.is_empty() { @covers_all(trench.legs[..done], at) }
 
-    for Piece { span, numbers } in @uncovered_pieces(leg.segment, at, candidates(leg.segment)) {
+    for Piece { span, numbers } in @uncovered_pieces(leg.segment, at) {
       reason = @reason(numbers, at)
       to = leg.distance_rounded_up(span.to)
       adjoins_last = reached is some(last_end) and not last_end.is_before(span.from)
@@ -144,18 +145,55 @@ fn Index.uncovered_among(
   stretches
 }
 
-fn Index.uncovered_pieces(self, segment: Segment, at: Moment, candidates: [Int]) -> List<Piece> {
-  claim every position: Fraction {
-    if precedes(position, spans.end) {
-      any_piece_holds(result, position) or @covers(segment, position, at)
+// Returns the numbers of the tickets that a segment has to be checked against.
+fn Index.candidates(self, segment: Segment) -> List<Int> {
+  claim every number in result { 0 <= number < @tickets.size }
+
+  // No ticket that matters is left out.
+  claim every number, ticket in @tickets {
+    every position: Fraction {
+      if lies_over(ticket.area.corners, segment, position) { result.has(number) }
     }
   }
 
+  prove every entry: Entry {
+    every position: Fraction {
+      if @tree.has(entry)
+          and surrounds(entry.bounds, @tickets[entry.number].area.corners)
+          and lies_over(@tickets[entry.number].area.corners, segment, position) {
+        entry.bounds.touches(segment)
+      }
+    }
+  } by {
+    bounds.touches_around_ring(entry.bounds, @tickets[entry.number].area.corners, segment, position)
+  }
+
+  @tree.touching(segment).map(entry => entry.number)
+}
+
+// Some valid ticket lies over this position.
+spec fn Index.clears(self, segment: Segment, position: Fraction, at: Moment) -> Bool {
+  any ticket in @tickets {
+    tickets.is_valid(ticket, at) and lies_over(ticket.area.corners, segment, position)
+  }
+}
+
+fn Index.uncovered_pieces(self, segment: Segment, at: Moment) -> List<Piece> {
+  claim every position: Fraction {
+    if precedes(position, spans.end) {
+      any_piece_holds(result, position) == not @clears(segment, position, at)
+    }
+  }
+
+  candidates = @candidates(segment)
   var covered = List<Span>(), invalid = List<Int>()
-  for number in candidates {
+  for done, number in candidates {
     invariant every position: Fraction {
-      if precedes(position, spans.end) and any_holds(covered, position) {
-        @covers(segment, position, at)
+      if precedes(position, spans.end) {
+        any_holds(covered, position) == any earlier in candidates[..done] {
+          tickets.is_valid(@tickets[earlier], at)
+            and lies_over(@tickets[earlier].area.corners, segment, position)
+        }
       }
     }
 

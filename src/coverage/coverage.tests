@@ -112,6 +112,14 @@ fn real_reason(world: World, numbers: [Int]) -> Reason {
 // `unit` is the size of the grid's squares on the map.
 fn on_grid(seed: Int, unit: Distance) -> World { World.random(seed).scaled(unit.units) }
 
+// Returns an index that checks every ticket, since it gives each the whole map for its bounds.
+fn scanning(take all: List<Ticket>) -> Index {
+  far: Coordinate = 1_000_000_000
+  whole_map = Bounds.around(points([(-far, -far), (far, far)]))
+  entries = List.filled_by(all.size, number => Entry { bounds: whole_map, number })
+  Index { tickets: all, tree: :leaf(entries) }
+}
+
 fn in_model_parts(distance: Distance) -> Integer {
   Integer.from_int(distance.units).mul_int(model.fineness)
 }
@@ -130,7 +138,7 @@ fn expect_model_answer(take world: World) {
   index = Index.of(numbers.map(number => real_ticket(number, world.tickets[number])))
   trench = Trench.through(real_points(world.path))
   stretches = index.uncovered(trench, now)
-  expect stretches == index.uncovered_among(trench, now, _ => numbers)
+  expect stretches == scanning(index.tickets).uncovered(trench, now)
 
   expected = world.uncovered()
   expect stretches.size == expected.size

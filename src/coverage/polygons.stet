@@ -1,6 +1,8 @@
 // The area of a ticket, and the parts of a segment that lie in it.
 import ./plane { Point, Segment }
-import ./rings { Edge, arrow, cross, dot, edges, heading, lies_over, ray_crossings, spot_at }
+import ./rings {
+  Edge, arrow, cross, dot, edges, heading, lies_over, ray_crossings, sees_side, spot_at,
+}
 import ./spans { Fraction, Span, any_holds, holds, precedes }
 
 // One ring of corners, in either direction. A point is in the polygon if it's on the ring, or if a
@@ -52,10 +54,10 @@ internal fn Polygon.clip(self, segment: Segment) -> List<Span> {
     side = segment.side_of(corner)
     prove edges(@corners)[done] == Edge { from: previous, to: corner }
     prove every at: Fraction {
-      is_seen_from(segment, at, previous) and is_seen_from(segment, at, corner)
+      sees_side(segment, at, previous) and sees_side(segment, at, corner)
     } by {
-      side_is_the_same_all_along(segment, at, previous)
-      side_is_the_same_all_along(segment, at, corner)
+      rings.side_is_the_same_all_along(segment, at, previous)
+      rings.side_is_the_same_all_along(segment, at, corner)
     }
 
     // A corner on the line counts as being to its right, as if the line lay a hair to the left. So
@@ -127,16 +129,4 @@ fn position_along(segment: Segment, point: Point) -> Fraction {
 
   direction = segment.direction()
   Fraction.nearest(segment.from.step_to(point).dot(direction), direction.dot(direction))
-}
-
-spec fn is_seen_from(segment: Segment, at: Fraction, corner: Point) -> Bool {
-  seen = cross(heading(segment), arrow(spot_at(segment, at), corner))
-  (seen > 0) == (segment.side_of(corner) > 0) and (seen == 0) == (segment.side_of(corner) == 0)
-}
-
-proof fn side_is_the_same_all_along(segment: Segment, at: Fraction, corner: Point) {
-  claim is_seen_from(segment, at, corner)
-
-  prove cross(heading(segment), arrow(spot_at(segment, at), corner))
-    == segment.side_of(corner) * at.whole
 }

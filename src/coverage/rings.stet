@@ -127,6 +127,31 @@ pub proof fn edge_grazes_once(edge: Edge, segment: Segment, first: Fraction, sec
   }
 }
 
+// Seen from this position, the corner is on the side that the code finds it on.
+pub spec fn sees_side(segment: Segment, at: Fraction, corner: Point) -> Bool {
+  seen = cross(heading(segment), arrow(spot_at(segment, at), corner))
+  (seen > 0) == (segment.side_of(corner) > 0) and (seen == 0) == (segment.side_of(corner) == 0)
+}
+
+pub proof fn side_is_the_same_all_along(segment: Segment, at: Fraction, corner: Point) {
+  claim sees_side(segment, at, corner)
+
+  prove cross(heading(segment), arrow(spot_at(segment, at), corner))
+    == segment.side_of(corner) * at.whole
+}
+
+// A ring doesn't contain a spot that's further some way than all of its corners.
+pub proof fn misses_spot_beside(corners: [Point], spot: Spot, way: Arrow) {
+  require way.x != 0 or way.y != 0, every corner in corners { dot(way, arrow(spot, corner)) < 0 }
+  claim not contains(corners, spot)
+
+  prove every edge in edges(corners) { not edge.has(spot) and not edge.crosses_ray(spot, way) } by {
+    edge_behind(way, arrow(spot, edge.from), arrow(spot, edge.to))
+  }
+
+  rays_agree(corners, spot, way)
+}
+
 // A check on the definition itself: a rectangle contains the ground between its sides, and no more.
 pub proof fn rectangle_contains_its_ground(low: Point, high: Point, spot: Spot) {
   require low.x < high.x, low.y < high.y, spot.scale > 0

@@ -80,6 +80,23 @@ proof fn rays_agree(corners: [Point], spot: Spot, way: Arrow) {
   if corners.last() is some(last) { path_and_wedge(last, corners, spot, way) }
 }
 
+proof fn edge_behind(way: Arrow, a: Arrow, b: Arrow) {
+  require way.x != 0 or way.y != 0, dot(way, a) < 0, dot(way, b) < 0
+  claim cross(a, b) != 0 or dot(a, b) > 0
+  claim not sweeps_past(way, a, b)
+
+  (p, q, s, t, size) = (dot(way, a), dot(way, b), cross(way, a), cross(way, b), dot(way, way))
+  prove size > 0
+  prove cross(a, b) * size == p * t - q * s
+  prove dot(a, b) * size == p * q + s * t
+  sign_of_product(cross(a, b), size)
+  sign_of_product(dot(a, b), size)
+  sign_of_product(p, t)
+  sign_of_product(q, s)
+  sign_of_product(p, q)
+  sign_of_product(s, t)
+}
+
 spec fn times(a: Arrow, factor: Int) -> Arrow { Arrow { x: a.x * factor, y: a.y * factor } }
 
 spec fn minus(a: Arrow, b: Arrow) -> Arrow { Arrow { x: a.x - b.x, y: a.y - b.y } }
