@@ -6,11 +6,11 @@
 pub module
 
 import ./bounds { Bounds, surrounds }
-import ./pieces { Overlay, Piece, any_piece_holds }
+import ./pieces { Overlay, Piece, any_piece_holds, is_overlaid }
 import ./plane { Segment }
 import ./polygons
 import ./rings { contains, lies_over, spot_at }
-import ./spans { Fraction, Span, any_holds, precedes }
+import ./spans { Fraction, Span, any_holds, holds, precedes }
 import ./tickets
 import ./tree { Entry, Tree }
 import ./trenches
@@ -178,10 +178,26 @@ spec fn Index.clears(self, segment: Segment, position: Fraction, at: Moment) -> 
   }
 }
 
+// These are the numbers of just the tickets that lie over this position, in order.
+spec fn Index.are_over(self, numbers: [Int], segment: Segment, position: Fraction) -> Bool {
+  pieces.is_rising(numbers) and every number: Int {
+    numbers.has(number)
+      == (0 <= number < @tickets.size
+        and lies_over(@tickets[number].area.corners, segment, position))
+  }
+}
+
 fn Index.uncovered_pieces(self, segment: Segment, at: Moment) -> List<Piece> {
   claim every position: Fraction {
     if precedes(position, spans.end) {
       any_piece_holds(result, position) == not @clears(segment, position, at)
+    }
+  }
+
+  claim pieces.are_in_order(result)
+  claim every piece in result {
+    every position: Fraction {
+      if holds(piece.span, position) { @are_over(piece.numbers, segment, position) }
     }
   }
 
@@ -197,6 +213,13 @@ fn Index.uncovered_pieces(self, segment: Segment, at: Moment) -> List<Piece> {
       }
     }
 
+    invariant every span in covered { precedes(span.from, span.to) }
+    invariant every earlier in candidates[..done] {
+      tickets.is_valid(@tickets[earlier], at) or invalid.has(earlier)
+    }
+
+    invariant every earlier in invalid { 0 <= earlier < @tickets.size }
+
     ticket = @tickets[number]
     if ticket.faults(at).is_empty() {
       covered += ticket.area.clip(segment)
@@ -208,12 +231,36 @@ fn Index.uncovered_pieces(self, segment: Segment, at: Moment) -> List<Piece> {
   gaps = spans.gaps_between(covered)
   if gaps.is_empty() { return [] }
 
-  var overlays = List<Overlay>()
-  for number in invalid {
-    for span in @tickets[number].area.clip(segment) { overlays.push(Overlay { span, number }) }
+  pieces.cut(gaps, @overlays(invalid, segment))
+}
+
+fn Index.overlays(self, numbers: [Int], segment: Segment) -> List<Overlay> {
+  proved require every number in numbers { 0 <= number < @tickets.size }
+  claim every position: Fraction {
+    every number: Int {
+      if precedes(position, spans.end) {
+        is_overlaid(result, number, position)
+          == (numbers.has(number) and lies_over(@tickets[number].area.corners, segment, position))
+      }
+    }
   }
 
-  pieces.cut(gaps, overlays)
+  var overlays = List<Overlay>()
+  for done, number in numbers {
+    invariant every position: Fraction {
+      every earlier: Int {
+        if precedes(position, spans.end) {
+          is_overlaid(overlays, earlier, position)
+            == (numbers[..done].has(earlier)
+              and lies_over(@tickets[earlier].area.corners, segment, position))
+        }
+      }
+    }
+
+    overlays += @tickets[number].area.clip(segment).map(span => Overlay { span, number })
+  }
+
+  overlays
 }
 
 fn Index.reason(self, numbers: [Int], at: Moment) -> Reason {

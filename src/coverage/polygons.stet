@@ -28,6 +28,8 @@ internal fn Polygon.clip(self, segment: Segment) -> List<Span> {
     if precedes(at, spans.end) { any_holds(result, at) == lies_over(@corners, segment, at) }
   }
 
+  claim every span in result { precedes(span.from, span.to) }
+
   var inside = List<Span>(), crossings = List<Fraction>()
   var previous = @corners[@corners.size - 1]
   var previous_side = segment.side_of(previous)

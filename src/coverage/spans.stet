@@ -48,6 +48,12 @@ pub spec fn any_holds(all: [Span], at: Fraction) -> Bool {
   any span in all { holds(span, at) }
 }
 
+// Each span has a length, and ends no later than the next begins.
+pub spec fn are_in_order(all: [Span]) -> Bool {
+  (every span in all { precedes(span.from, span.to) })
+    and every i in 1..all.size { not precedes(all[i].from, all[i - 1].to) }
+}
+
 pub spec fn count_after(all: [Fraction], at: Fraction) -> Int {
   all.count(position => precedes(at, position))
 }
@@ -80,6 +86,8 @@ pub fn between_pairs(take ends: List<Fraction>) -> List<Span> {
 
 // Returns the parts of the segment that none of the spans covers, in order.
 pub fn gaps_between(take covered: List<Span>) -> List<Span> {
+  proved require every span in covered { precedes(span.from, span.to) }
+
   // No gap is missed, however thin it is.
   claim every at: Fraction {
     if precedes(at, end) { any_holds(old covered, at) or any_holds(result, at) }
@@ -87,7 +95,7 @@ pub fn gaps_between(take covered: List<Span>) -> List<Span> {
 
   // No gap is made up.
   claim every at: Fraction { not (any_holds(old covered, at) and any_holds(result, at)) }
-  claim every gap in result { precedes(gap.from, gap.to) }
+  claim are_in_order(result)
 
   covered.sort_with((a, b) => a.from.is_before(b.from))
 
@@ -98,6 +106,8 @@ pub fn gaps_between(take covered: List<Span>) -> List<Span> {
     }
 
     invariant every i in 0..done { not precedes(reached, covered[i].to) }
+    invariant are_in_order(gaps)
+    invariant gaps.size == 0 or not precedes(reached, gaps[gaps.size - 1].to)
 
     if reached.is_before(span.from) { gaps.push(Span { from: reached, to: span.from }) }
     reached = later(reached, span.to)
