@@ -2,8 +2,8 @@
 //
 // A length is a square root, so this is the only module that has to round. It keeps a lower and an
 // upper bound on each distance. Distances describe an answer, and have no part in deciding it.
-import big
 import ./plane { Point, Segment }
+import ./rings { dot, heading }
 import ./spans { Fraction }
 
 // A distance from the trench's first point, in the map's unit.
@@ -12,13 +12,35 @@ pub type Distance = Decimal(9)
 // Lengths are added up in ticks, which are much finer than a Distance so that rounding doesn't
 // build up over many legs.
 const ticks_per_billionth = 1_000_000_000
+const square_ticks = ticks_per_billionth * ticks_per_billionth
 
 data TickBounds { low: i128, high: i128 }
 
 // One straight part of a trench.
 pub type Leg { pub readonly segment: Segment, start: TickBounds, length: TickBounds }
+  claim measures(@length, @segment)
+
+// The segment's true length is between these bounds, which are at most a tick apart.
+spec fn measures(length: TickBounds, segment: Segment) -> Bool {
+  squared = dot(heading(segment), heading(segment)) * square_ticks
+  length.low * length.low <= squared <= length.high * length.high
+    and 1 <= length.low <= length.high <= length.low + 1
+}
 
 pub type Trench { internal readonly legs: List<Leg> } where legs.size >= 1
+  claim follow_on(@legs)
+
+// Each leg starts at the sum of the lengths before it.
+spec fn follow_on(legs: [Leg]) -> Bool {
+  every i, leg in legs {
+    if i == 0 {
+      leg.start.low == 0 and leg.start.high == 0
+    } else {
+      leg.start.low == legs[i - 1].start.low + legs[i - 1].length.low
+        and leg.start.high == legs[i - 1].start.high + legs[i - 1].length.high
+    }
+  }
+}
 
 pub type TrenchError = no_length | too_long
 
@@ -35,6 +57,12 @@ spec fn has_leg(legs: [Leg], from: Point, to: Point) -> Bool {
   any leg in legs { leg.segment.from == from and leg.segment.to == to }
 }
 
+spec fn connect(legs: [Leg], bends: [Point]) -> Bool {
+  legs.size == bends.size - 1 and every i, leg in legs {
+    leg.segment.from == bends[i] and leg.segment.to == bends[i + 1]
+  }
+}
+
 // A point that repeats the one before it is skipped.
 pub fn Trench.through(path: [Point]) -> Trench fails TrenchError {
   // No part of the path is left out.
@@ -44,8 +72,22 @@ pub fn Trench.through(path: [Point]) -> Trench fails TrenchError {
     }
   }
 
+  // Nor is any added, or moved out of its order.
+  claim if succeeds { connect(result.legs, path.deduped()) }
+  claim (fails :no_length) == every point in path { point == path[0] }
+
   var legs = List<Leg>(), total = TickBounds { low: 0, high: 0 }
   for at in 1..path.size {
+    invariant path.size == 0 or connect(legs, path[..at].deduped())
+    invariant follow_on(legs)
+    invariant if legs.last() is some(leg) {
+      total.low == leg.start.low + leg.length.low and total.high == leg.start.high + leg.length.high
+    } else {
+      total.low == 0 and total.high == 0
+    }
+
+    invariant path.size == 0 or legs.is_empty() == every point in path[..at] { point == path[0] }
+
     if path[at - 1] == path[at] { continue }
 
     segment = Segment { from: path[at - 1], to: path[at] }
@@ -59,14 +101,42 @@ pub fn Trench.through(path: [Point]) -> Trench fails TrenchError {
   Trench { legs }
 }
 
+// The squared length in ticks doesn't fit in an i128. So this finds the root in billionths, and
+// then refines it, keeping only how far off its square is. The root in big isn't proved.
 fn length_of(segment: Segment) -> TickBounds {
+  claim measures(result, segment)
+  claim never panics
+
   direction = segment.direction()
-  squared = big.Integer.from_i128(direction.dot(direction))
-    .mul_int(ticks_per_billionth * ticks_per_billionth).magnitude
-  root = squared.sqrt()
-  is_exact = root.mul(root) == squared
-  low = root.to_integer().to_i128() else panic("a segment is shorter than 2^92 ticks")
-  TickBounds { low, high: if is_exact { low } else { low + 1 } }
+  squared = direction.dot(direction)
+  guess = i128(direction.x.abs() + direction.y.abs())
+  above = lower_to_root(guess, squared - guess * guess).0 + 1
+  (low, rest) = lower_to_root(above * ticks_per_billionth, (squared - above * above) * square_ticks)
+  TickBounds { low, high: if rest == 0 { low } else { low + 1 } }
+}
+
+// Returns the square root of `guess * guess + error`, rounded down, and what its square leaves
+// over. This is Newton's method, from above.
+fn lower_to_root(guess: i128, error: i128) -> (i128, i128) {
+  proved require guess >= 1, error <= 0, guess * guess + error >= 1
+  claim result.0 * result.0 + result.1 == guess * guess + error
+  claim 1 <= result.0 <= guess, 0 <= result.1 <= 2 * result.0
+  claim terminates
+
+  var root = guess, rest = error
+  while rest < 0 {
+    invariant root * root + rest == guess * guess + error
+    invariant 1 <= root <= guess and error <= rest <= 2 * root
+    decreases root
+
+    step = (-rest - 1) / (2 * root) + 1
+    prove 1 <= step <= root
+    prove (step - 1) * (step - 1) >= 0
+    rest += step * (2 * root - step)
+    root -= step
+  }
+
+  (root, rest)
 }
 
 // Returns the whole length, rounded up.

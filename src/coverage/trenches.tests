@@ -1,3 +1,4 @@
+import big { Integer }
 import ./plane { Coordinate }
 import ./shapes { points }
 
@@ -29,4 +30,19 @@ test "a path with no length, or more than a Distance holds, is refused" {
   shuttle = List.filled_by(11, at => Point { x: Coordinate(at % 2 * 1_000_000_000), y: 0 })
   expect Trench.through(shuttle[..10]).length() == 9_000_000_000
   expect Trench.through(shuttle) fails :too_long
+}
+
+test "the longest trench that a Distance holds is accepted, and one a billionth longer isn't" {
+  shuttle = List.filled_by(10, at => Point { x: Coordinate(at % 2 * 1_000_000_000), y: 0 })
+  longest = shuttle + points([(1_000_000_000, 223_372_036.854775807)])
+  expect Trench.through(longest).length().units == Int.max_value()
+  expect Trench.through(shuttle + points([(1_000_000_000, 223_372_036.854775808)])) fails :too_long
+}
+
+test "a leg's length is the root that big finds" (line: Segment) {
+  squared = Integer.from_i128(line.direction().dot(line.direction())).mul_int(square_ticks)
+  root = squared.magnitude.sqrt().to_integer()
+  length = length_of(line)
+  expect Integer.from_i128(length.low) == root
+  expect length.high - length.low == if root.mul(root) == squared { 0 } else { 1 }
 }
