@@ -10,10 +10,11 @@ import ./pieces { Overlay, Piece, any_piece_holds, is_overlaid }
 import ./plane { Segment }
 import ./polygons
 import ./rings { contains, lies_over, spot_at }
+import ./runs { Run, any_run_holds }
 import ./spans { Fraction, Span, any_holds, holds, precedes }
 import ./tickets
 import ./tree { Entry, Tree }
-import ./trenches
+import ./trenches { Place, comes_before }
 
 pub type Coordinate = plane.Coordinate
 pub type Point = plane.Point
@@ -120,29 +121,76 @@ spec fn Index.covers_all(self, legs: [trenches.Leg], at: Moment) -> Bool {
 pub fn Index.uncovered(self, trench: Trench, at: Moment) -> List<Stretch> {
   claim if result.is_empty() { @covers_all(trench.legs, at) }
 
-  var stretches = List<Stretch>()
-  var reached: Fraction? = none  // This is where the last stretch ends, if that's on this leg.
-  for done, leg in trench.legs {
-    invariant if stretches.is_empty() { @covers_all(trench.legs[..done], at) }
-
-    for Piece { span, numbers } in @uncovered_pieces(leg.segment, at) {
-      reason = @reason(numbers, at)
-      to = leg.distance_rounded_up(span.to)
-      adjoins_last = reached is some(last_end) and not last_end.is_before(span.from)
-      if adjoins_last and stretches[stretches.size - 1].reason == reason {
-        stretches[stretches.size - 1].to = to
-      } else {
-        stretches.push(Stretch { from: leg.distance_rounded_down(span.from), to, reason })
-      }
-
-      reached = span.to
+  found = @uncovered_runs(trench, at)
+  prove every leg in 0..trench.legs.size {
+    every position: Fraction {
+      found.size > 0 or not any_run_holds(found, Place { leg, position })
     }
-
-    reaches_bend = reached is some(last_end) and not last_end.is_before(spans.end)
-    reached = if reaches_bend { spans.start } else { none }
   }
 
-  stretches
+  found.map(run => Stretch {
+    from: trench.legs[run.from.leg].distance_rounded_down(run.from.position),
+    to: trench.legs[run.to.leg].distance_rounded_up(run.to.position),
+    reason: @reason(run.numbers, at),
+  })
+}
+
+// This is the exact answer, in terms of every ticket and with no mention of the tree. The runs hold
+// just the places that no valid ticket lies over, and each has the numbers of the tickets that do.
+spec fn Index.leaves(self, found: [Run], trench: Trench, at: Moment) -> Bool {
+  runs.are_in_order(found) and @are_labeled(found, trench) and every place: Place {
+    any_run_holds(found, place)
+      == (trench.has(place) and not @clears(trench.legs[place.leg].segment, place.position, at))
+  }
+}
+
+spec fn Index.are_labeled(self, found: [Run], trench: Trench) -> Bool {
+  every run in found {
+    every place: Place {
+      if run.holds(place) {
+        trench.has(place) and @are_over(run.numbers, trench.legs[place.leg].segment, place.position)
+      }
+    }
+  }
+}
+
+fn Index.uncovered_runs(self, trench: Trench, at: Moment) -> List<Run> {
+  claim @leaves(result, trench, at)
+
+  var found = List<Run>()
+  for number, leg in trench.legs {
+    invariant runs.are_in_order(found) and @are_labeled(found, trench)
+    invariant found.size == 0 or found[found.size - 1].to.leg < number
+    invariant every place: Place {
+      any_run_holds(found, place)
+        == (place.leg < number
+          and trench.has(place)
+          and not @clears(trench.legs[place.leg].segment, place.position, at))
+    }
+
+    spec before = found
+    uncovered = @uncovered_pieces(leg.segment, at)
+    for done, piece in uncovered {
+      invariant runs.are_in_order(found) and @are_labeled(found, trench)
+      invariant if done == 0 {
+        found == before
+      } else {
+        found.size > 0
+          and found[found.size - 1].to
+            == Place { leg: number, position: uncovered[done - 1].span.to }
+      }
+
+      invariant every place: Place {
+        any_run_holds(found, place)
+          == (any_run_holds(before, place)
+            or (place.leg == number and any_piece_holds(uncovered[..done], place.position)))
+      }
+
+      runs.append(edit found, number, piece)
+    }
+  }
+
+  found
 }
 
 // Returns the numbers of the tickets that a segment has to be checked against.

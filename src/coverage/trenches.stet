@@ -4,7 +4,7 @@
 // upper bound on each distance. Distances describe an answer, and have no part in deciding it.
 import ./plane { Point, Segment }
 import ./rings { dot, heading }
-import ./spans { Fraction }
+import ./spans { Fraction, precedes }
 
 // A distance from the trench's first point, in the map's unit.
 pub type Distance = Decimal(9)
@@ -40,6 +40,18 @@ spec fn follow_on(legs: [Leg]) -> Bool {
         and leg.start.high == legs[i - 1].start.high + legs[i - 1].length.high
     }
   }
+}
+
+// An exact place on a trench: a position on the leg with this number.
+pub data Place { leg: Int, position: Fraction }
+
+pub spec fn comes_before(a: Place, b: Place) -> Bool {
+  a.leg < b.leg or (a.leg == b.leg and precedes(a.position, b.position))
+}
+
+// A bend belongs to the leg that begins there, and the trench's last point is left out.
+internal spec fn Trench.has(self, place: Place) -> Bool {
+  0 <= place.leg < @legs.size and precedes(place.position, spans.end)
 }
 
 pub type TrenchError = no_length | too_long
