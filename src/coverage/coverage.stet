@@ -121,6 +121,20 @@ spec fn Index.covers_all(self, legs: [trenches.Leg], at: Moment) -> Bool {
 pub fn Index.uncovered(self, trench: Trench, at: Moment) -> List<Stretch> {
   claim if result.is_empty() { @covers_all(trench.legs, at) }
 
+  // Every place that's outside all of the valid tickets is within some stretch.
+  claim every place: Place {
+    if trench.has(place) and not @covers(trench.legs[place.leg].segment, place.position, at) {
+      any stretch in result { trench.encloses(stretch.from, stretch.to, place) }
+    }
+  }
+
+  claim every stretch in result { stretch.from < stretch.to }
+
+  // The stretches are the exact answer's runs, rounded outward and with their reasons.
+  claim any found: List<Run> {
+    @leaves(found, trench, at) and @reports(result, found, trench, at)
+  }
+
   found = @uncovered_runs(trench, at)
   prove every leg in 0..trench.legs.size {
     every position: Fraction {
@@ -128,11 +142,52 @@ pub fn Index.uncovered(self, trench: Trench, at: Moment) -> List<Stretch> {
     }
   }
 
-  found.map(run => Stretch {
-    from: trench.legs[run.from.leg].distance_rounded_down(run.from.position),
-    to: trench.legs[run.to.leg].distance_rounded_up(run.to.position),
-    reason: @reason(run.numbers, at),
+  stretches = found.map(run => @stretch(run, trench, at))
+  prove @reports(stretches, found, trench, at)
+  stretches
+}
+
+fn Index.stretch(self, run: Run, trench: Trench, at: Moment) -> Stretch {
+  proved require run.has_length(), @are_labeled([run], trench)
+  claim @describes(result, run, trench, at), result.from < result.to
+  claim every place: Place {
+    if run.holds(place) { trench.encloses(result.from, result.to, place) }
+  }
+
+  prove run.holds(Place {
+    leg: run.to.leg,
+    position: if run.from.leg == run.to.leg { run.from.position } else { spans.start },
   })
+
+  (from, to) = trench.distances_around(run.from, run.to)
+  Stretch { from, to, reason: @reason(run.numbers, at) }
+}
+
+spec fn Index.reports(
+  self,
+  stretches: [Stretch],
+  found: [Run],
+  trench: Trench,
+  at: Moment,
+) -> Bool {
+  stretches.size == found.size
+    and every i, run in found { @describes(stretches[i], run, trench, at) }
+}
+
+spec fn Index.describes(self, stretch: Stretch, run: Run, trench: Trench, at: Moment) -> Bool {
+  trench.rounds_down_to(run.from, stretch.from)
+    and trench.rounds_up_to(run.to, stretch.to)
+    and @names(stretch.reason, run.numbers, at)
+}
+
+// The reason names the tickets with these numbers, in order, and all that's wrong with each.
+spec fn Index.names(self, reason: Reason, numbers: [Int], at: Moment) -> Bool {
+  :invalid_tickets(named) = reason else return numbers.size == 0
+  named.size == numbers.size > 0 and every i, number in numbers {
+    0 <= number < @tickets.size
+      and named[i].id == @tickets[number].id
+      and tickets.lists_faults(named[i].faults, @tickets[number], at)
+  }
 }
 
 // This is the exact answer, in terms of every ticket and with no mention of the tree. The runs hold
@@ -312,6 +367,9 @@ fn Index.overlays(self, numbers: [Int], segment: Segment) -> List<Overlay> {
 }
 
 fn Index.reason(self, numbers: [Int], at: Moment) -> Reason {
+  proved require every number in numbers { 0 <= number < @tickets.size }
+  claim @names(result, numbers, at)
+
   if numbers.is_empty() { return :no_ticket }
 
   :invalid_tickets(numbers.map(number => {

@@ -13,7 +13,7 @@ pub spec fn Run.holds(self, place: Place) -> Bool {
     and comes_before(place, @to)
 }
 
-spec fn Run.has_length(self) -> Bool { @holds(@from) and precedes(spans.start, @to.position) }
+pub spec fn Run.has_length(self) -> Bool { @holds(@from) and precedes(spans.start, @to.position) }
 
 // Nothing lies between the end of the run and this place, which isn't before it.
 fn Run.reaches(self, place: Place) -> Bool {

@@ -6,6 +6,8 @@ import ./plane { Point, Segment }
 import ./rings { dot, heading }
 import ./spans { Fraction, precedes }
 
+part proofs/trenches
+
 // A distance from the trench's first point, in the map's unit.
 pub type Distance = Decimal(9)
 
@@ -154,14 +156,71 @@ fn lower_to_root(guess: i128, error: i128) -> (i128, i128) {
 // Returns the whole length, rounded up.
 pub fn Trench.length(self) -> Distance { @legs[@legs.size - 1].distance_rounded_up(spans.end) }
 
+// The position is at least this many billionths along the trench, even by the lower bounds.
+spec fn Leg.is_at_least(self, billionths: Int, at: Fraction) -> Bool {
+  (billionths * ticks_per_billionth - @start.low) * at.whole <= @length.low * at.part
+}
+
+// It's at most this many, even by the upper bounds.
+spec fn Leg.is_at_most(self, billionths: Int, at: Fraction) -> Bool {
+  (billionths * ticks_per_billionth - @start.high) * at.whole >= @length.high * at.part
+}
+
+// The place's true distance along the trench is between these two.
+internal spec fn Trench.encloses(self, from: Distance, to: Distance, place: Place) -> Bool {
+  0 <= place.leg < @legs.size
+    and @legs[place.leg].is_at_least(from.units, place.position)
+    and @legs[place.leg].is_at_most(to.units, place.position)
+}
+
+// No greater Distance is sure to be at or before the place.
+internal spec fn Trench.rounds_down_to(self, place: Place, distance: Distance) -> Bool {
+  0 <= place.leg < @legs.size
+    and @legs[place.leg].is_at_least(distance.units, place.position)
+    and not @legs[place.leg].is_at_least(distance.units + 1, place.position)
+}
+
+// No smaller Distance is sure to be at or after it.
+internal spec fn Trench.rounds_up_to(self, place: Place, distance: Distance) -> Bool {
+  0 <= place.leg < @legs.size
+    and @legs[place.leg].is_at_most(distance.units, place.position)
+    and not @legs[place.leg].is_at_most(distance.units - 1, place.position)
+}
+
+// Returns the distances of two places, rounded outward.
+internal fn Trench.distances_around(self, from: Place, to: Place) -> (Distance, Distance) {
+  proved require @has(from), comes_before(from, to), to.leg < @legs.size
+  claim @rounds_down_to(from, result.0), @rounds_up_to(to, result.1)
+
+  // They enclose all that's between the places, and never round it away.
+  claim result.0 < result.1
+  claim every place: Place {
+    if not comes_before(place, from) and not comes_before(to, place) {
+      @encloses(result.0, result.1, place)
+    }
+  }
+
+  low = @legs[from.leg].distance_rounded_down(from.position)
+  high = @legs[to.leg].distance_rounded_up(to.position)
+  proof distances_differ(@legs, from, to, low.units, high.units)
+  prove every place: Place {
+    if not comes_before(place, from) and not comes_before(to, place) { @encloses(low, high, place) }
+  } by {
+    distances_rise(@legs, from, place, low.units)
+    distances_rise(@legs, place, to, high.units)
+  }
+
+  (low, high)
+}
+
 pub fn Leg.distance_rounded_down(self, at: Fraction) -> Distance {
-  claim (result.units * ticks_per_billionth - @start.low) * at.whole <= @length.low * at.part
+  claim @is_at_least(result.units, at), not @is_at_least(result.units + 1, at)
 
   distance(@start.low, @length.low, at, :floor)
 }
 
 pub fn Leg.distance_rounded_up(self, at: Fraction) -> Distance {
-  claim (result.units * ticks_per_billionth - @start.high) * at.whole >= @length.high * at.part
+  claim @is_at_most(result.units, at), not @is_at_most(result.units - 1, at)
 
   distance(@start.high, @length.high, at, :ceiling)
 }
