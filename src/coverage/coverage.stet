@@ -16,6 +16,8 @@ import ./tickets
 import ./tree { Entry, Tree }
 import ./trenches { Place, comes_before }
 
+part proofs/coverage
+
 pub type Coordinate = plane.Coordinate
 pub type Point = plane.Point
 pub type Polygon = polygons.Polygon
@@ -145,6 +147,34 @@ pub fn Index.uncovered(self, trench: Trench, at: Moment) -> List<Stretch> {
   stretches = found.map(run => @stretch(run, trench, at))
   prove @reports(stretches, found, trench, at)
   stretches
+}
+
+// Any two indexes of the same tickets give the same answer. One whose tree is a single leaf, with
+// the whole map for each ticket's bounds, checks every ticket one by one.
+pub proof fn tree_changes_nothing(a: Index, b: Index, trench: Trench, at: Moment) {
+  require a.tickets == b.tickets
+  claim a.uncovered(trench, at) == b.uncovered(trench, at)
+
+  (first, second) = (a.uncovered(trench, at), b.uncovered(trench, at))
+  prove every x: List<Run> {
+    every y: List<Run> {
+      if a.leaves(x, trench, at)
+          and a.reports(first, x, trench, at)
+          and b.leaves(y, trench, at)
+          and b.reports(second, y, trench, at) {
+        first == second
+      }
+    }
+  } by {
+    leave_the_same_places(a, b, x, y, trench, at)
+    leave_the_same_places(b, a, y, x, trench, at)
+    runs.are_unique(x, y)
+    prove every i in 0..x.size { first[i] == second[i] } by {
+      trenches.rounds_one_way(trench, x[i].from, y[i].from, first[i].from, second[i].from)
+      trenches.rounds_one_way(trench, x[i].to, y[i].to, first[i].to, second[i].to)
+      name_one_way(a, b, first[i].reason, second[i].reason, x[i].numbers, at)
+    }
+  }
 }
 
 fn Index.stretch(self, run: Run, trench: Trench, at: Moment) -> Stretch {

@@ -3,6 +3,8 @@ import ./pieces { Piece }
 import ./spans { holds, precedes }
 import ./trenches { Place, comes_before }
 
+part proofs/runs
+
 // A part of a trench, with the numbers of the tickets that lie over all of it.
 pub data Run { from: Place, to: Place, numbers: List<Int> }
 
@@ -35,6 +37,47 @@ pub spec fn are_in_order(runs: [Run]) -> Bool {
 
 pub spec fn any_run_holds(runs: [Run], place: Place) -> Bool {
   any run in runs { run.holds(place) }
+}
+
+// Each place in the first runs is in the second ones too, with the same numbers.
+pub spec fn are_within(first: [Run], second: [Run]) -> Bool {
+  every run in first {
+    every place: Place {
+      if run.holds(place) {
+        any other in second { other.holds(place) and other.numbers == run.numbers }
+      }
+    }
+  }
+}
+
+pub spec fn coincide(a: Place, b: Place) -> Bool {
+  not comes_before(a, b) and not comes_before(b, a)
+}
+
+pub spec fn Run.matches(self, other: Run) -> Bool {
+  coincide(@from, other.from) and coincide(@to, other.to) and @numbers == other.numbers
+}
+
+// There's only one way to join the same places into runs.
+pub proof fn are_unique(first: [Run], second: [Run]) {
+  require are_in_order(first),
+    are_in_order(second),
+    are_within(first, second),
+    are_within(second, first)
+  claim first.size == second.size and every i, run in first { run.matches(second[i]) }
+
+  prove first.size == 0 or first[0].holds(first[0].from)
+  prove second.size == 0 or second[0].holds(second[0].from)
+
+  if first.size > 0 and second.size > 0 {
+    begins_no_earlier(first, second)
+    begins_no_earlier(second, first)
+    ends_no_earlier(first, second)
+    ends_no_earlier(second, first)
+    rest_is_within(first, second)
+    rest_is_within(second, first)
+    are_unique(first[1..], second[1..])
+  }
 }
 
 // Adds a piece of this leg, which has to come after all of the runs.

@@ -51,12 +51,29 @@ pub spec fn has_fault(ticket: Ticket, fault: Fault, at: Moment) -> Bool {
   }
 }
 
-// The list has each of the ticket's faults once, and nothing else.
+// Missing responses come last, in the order that their utilities were notified.
+spec fn rank(ticket: Ticket, fault: Fault) -> Int {
+  match fault {
+    :not_started(_) => -3
+    :expired(_) => -2
+    :nobody_notified => -1
+    :no_response(utility) => ticket.notified.find(utility) else ticket.notified.size
+  }
+}
+
+// The list has each of the ticket's faults once, in order, and nothing else.
 pub spec fn lists_faults(faults: [Fault], ticket: Ticket, at: Moment) -> Bool {
   (every fault: Fault { faults.has(fault) == has_fault(ticket, fault, at) })
-    and every j in 0..faults.size {
-      every i in 0..j { faults[i] != faults[j] }
-    }
+    and faults.strictly_sorted((a, b) => rank(ticket, a) < rank(ticket, b))
+}
+
+pub proof fn faults_have_one_list(first: [Fault], second: [Fault], ticket: Ticket, at: Moment) {
+  about lists_faults(first, ticket, at), lists_faults(second, ticket, at)
+  claim if lists_faults(first, ticket, at) and lists_faults(second, ticket, at) { first == second }
+
+  if lists_faults(first, ticket, at) and lists_faults(second, ticket, at) {
+    same_members_sorted(first, second, (a, b) => rank(ticket, a) < rank(ticket, b))
+  }
 }
 
 // Returns all that's wrong with the ticket at this time. It covers its area if there's nothing.
@@ -68,7 +85,13 @@ pub fn Ticket.faults(self, at: Moment) -> List<Fault> {
   if at < @starts { faults.push(:not_started(@starts)) }
   if at >= @expires { faults.push(:expired(@expires)) }
   if @notified.is_empty() { faults.push(:nobody_notified) }
-  for utility in @notified {
+  for done, utility in @notified {
+    invariant every fault: Fault {
+      faults.has(fault) == (has_fault(self, fault, at) and rank(self, fault) < done)
+    }
+
+    invariant faults.strictly_sorted((a, b) => rank(self, a) < rank(self, b))
+
     if not @has_heard_from(utility, at) { faults.push_unique(:no_response(utility)) }
   }
 

@@ -187,6 +187,26 @@ internal spec fn Trench.rounds_up_to(self, place: Place, distance: Distance) -> 
     and not @legs[place.leg].is_at_most(distance.units - 1, place.position)
 }
 
+// A place has one rounding each way, however its fraction is written.
+internal proof fn rounds_one_way(
+  trench: Trench,
+  a: Place,
+  b: Place,
+  first: Distance,
+  second: Distance,
+) {
+  require not comes_before(a, b), not comes_before(b, a)
+  claim if trench.rounds_down_to(a, first) and trench.rounds_down_to(b, second) { first == second }
+  claim if trench.rounds_up_to(a, first) and trench.rounds_up_to(b, second) { first == second }
+
+  if 0 <= a.leg < trench.legs.size {
+    distances_rise(trench.legs, a, b, first.units)
+    distances_rise(trench.legs, b, a, first.units)
+    distances_rise(trench.legs, a, b, second.units)
+    distances_rise(trench.legs, b, a, second.units)
+  }
+}
+
 // Returns the distances of two places, rounded outward.
 internal fn Trench.distances_around(self, from: Place, to: Place) -> (Distance, Distance) {
   proved require @has(from), comes_before(from, to), to.leg < @legs.size
