@@ -3,6 +3,7 @@ import cli
 import io
 import system
 import time
+import ./coverage/coverage
 import ./files
 import ./report
 
@@ -32,6 +33,12 @@ fn read(file: cli.File) -> List<u8> {
 }
 
 fn run(options: Options) -> Outcome {
+  // Scripts go by the exit code, so it has to be the library's verdict.
+  claim if succeeds {
+    last coverage.Index.uncovered returned stretches
+      and result.exit_code == if stretches.is_empty() { 0 } else { 1 }
+  }
+
   (tickets_json, trench_json) = (read(options.tickets), read(options.trench))
   index = files.parse_tickets(tickets_json) catch e { fail bad_input("{options.tickets}: {e}") }
   trench = files.parse_trench(trench_json) catch e { fail bad_input("{options.trench}: {e}") }

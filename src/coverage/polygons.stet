@@ -12,6 +12,11 @@ pub type Polygon { pub readonly corners: List<Point> } where corners.size >= 1
 // Returns none if all the corners are on one line. The last corner may repeat the first.
 pub fn Polygon.of(take corners: List<Point>) -> Polygon? {
   claim if result is some(polygon) { polygon.corners == old corners }
+  claim (result is none) == every from in old corners {
+    every to in old corners {
+      every corner in old corners { from == to or Segment { from, to }.side_of(corner) == 0 }
+    }
+  }
 
   from = try corners.first()
   to = try corners.first_where(corner => corner != from)
