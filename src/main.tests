@@ -81,6 +81,29 @@ test "bad tickets are refused" with scenarios {
   })
 }
 
+test "input that could be read two ways is refused" with scenarios {
+  expiry = `"expires": "2026-12-31T08:00:00Z"`
+  with_demo(() => {
+    expect with_trench("[[0, 2, 9], [9, 2, 0]]")
+      == refusal(`trench: "[0][2]": has the wrong number of items`)
+    expect with_trench("[[0, 2], [9, 2]] [[9, 2], [99, 2]]")
+      == refusal("trench: must be JSON, but has a syntax error at byte 17")
+    expect with_tickets_changed(expiry, expiry + `, "expires": "2027-12-31T08:00:00Z"`)
+      == refusal(`tickets: "[2].expires": appears twice`)
+    expect with_tickets_changed(expiry, `"expires": "2026-12-31T08:00:00"`)
+      == refusal(`tickets: "[2].expires": must be a date and time, such as 2026-01-02T03:04:05Z`)
+  })
+}
+
+test "times count to the microsecond" with scenarios {
+  with_demo(() => {
+    write_file("trench", "[[0, 2], [9, 2]]")
+    write_file("tickets", demo_tickets.replace("01-25T08:00:00Z", "01-25T08:00:00.0000019Z"))
+    expect run_command("tickets trench --at 2027-01-25T08:00:00.0000009Z").exit_code == 0
+    expect run_command("tickets trench --at 2027-01-25T08:00:00.000001Z").exit_code == 1
+  })
+}
+
 test "a ticket's id can't add a line to the report" with scenarios {
   with_demo(() => {
     expect with_tickets_changed("A-102", `\nCOVERED`).stdout.lines().size == 5
