@@ -346,12 +346,9 @@ fn Index.uncovered_pieces(self, segment: Segment, at: Moment) -> List<Piece> {
       }
     }
 
-    invariant every span in covered { precedes(span.from, span.to) }
     invariant every earlier in candidates[..done] {
       tickets.is_valid(@tickets[earlier], at) or invalid.has(earlier)
     }
-
-    invariant every earlier in invalid { 0 <= earlier < @tickets.size }
 
     ticket = @tickets[number]
     if ticket.faults(at).is_empty() {

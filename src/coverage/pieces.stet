@@ -51,16 +51,12 @@ pub fn cut(gaps: [Span], take overlays: List<Overlay>) -> List<Piece> {
       overlays,
       active,
     )
-    invariant are_in_order(pieces)
-    invariant pieces.size == 0
-      or (done > 0 and not precedes(gaps[done - 1].to, pieces[pieces.size - 1].span.to))
-    invariant every piece in pieces { piece.matches(all) }
 
     var from = gap.from
     while from.is_before(gap.to) {
       invariant not precedes(from, gap.from)
       invariant not precedes(gap.to, from)
-      invariant has_swept_to(from, all, overlays, active)
+      invariant has_swept_to(from, all, overlays, active)  // This is what the sweep maintains.
       invariant are_in_order(pieces)
       invariant pieces.size == 0 or not precedes(from, pieces[pieces.size - 1].span.to)
       invariant every piece in pieces { piece.matches(all) }

@@ -135,9 +135,6 @@ pub spec fn sees_side(segment: Segment, at: Fraction, corner: Point) -> Bool {
 
 pub proof fn side_is_the_same_all_along(segment: Segment, at: Fraction, corner: Point) {
   claim sees_side(segment, at, corner)
-
-  prove cross(heading(segment), arrow(spot_at(segment, at), corner))
-    == segment.side_of(corner) * at.whole
 }
 
 // A ring doesn't contain a spot that's further some way than all of its corners.

@@ -66,14 +66,11 @@ pub proof fn are_unique(first: [Run], second: [Run]) {
     are_within(second, first)
   claim first.size == second.size and every i, run in first { run.matches(second[i]) }
 
-  prove first.size == 0 or first[0].holds(first[0].from)
-  prove second.size == 0 or second[0].holds(second[0].from)
-
   if first.size > 0 and second.size > 0 {
     begins_no_earlier(first, second)
     begins_no_earlier(second, first)
     ends_no_earlier(first, second)
-    ends_no_earlier(second, first)
+    ends_no_earlier(second, first)  // The first runs now match, and the rest do by induction.
     rest_is_within(first, second)
     rest_is_within(second, first)
     are_unique(first[1..], second[1..])

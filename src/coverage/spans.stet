@@ -74,10 +74,6 @@ pub fn between_pairs(take ends: List<Fraction>) -> List<Span> {
       any_holds(between, at) == (count_after(ends[..2 * pair], at) % 2 == 1)
     }
 
-    invariant every at: Fraction {
-      if any_holds(between, at) { pair > 0 and precedes(at, ends[2 * pair - 1]) }
-    }
-
     between.push(Span { from: ends[2 * pair], to: ends[2 * pair + 1] })
   }
 
@@ -106,7 +102,6 @@ pub fn gaps_between(take covered: List<Span>) -> List<Span> {
     }
 
     invariant every i in 0..done { not precedes(reached, covered[i].to) }
-    invariant are_in_order(gaps)
     invariant gaps.size == 0 or not precedes(reached, gaps[gaps.size - 1].to)
 
     if reached.is_before(span.from) { gaps.push(Span { from: reached, to: span.from }) }

@@ -65,6 +65,7 @@ pub fn Tree.touching(self, segment: Segment) -> List<Entry> {
       prove every entry: Entry {
         if @has(entry) and entry.bounds.touches(segment) { whole.touches(segment) }
       } by {
+        // The branch's bounds enclose the entry's.
         touches_outer(whole, entry.bounds, segment)
       }
 

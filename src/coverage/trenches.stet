@@ -93,14 +93,11 @@ pub fn Trench.through(path: [Point]) -> Trench fails TrenchError {
   var legs = List<Leg>(), total = TickBounds { low: 0, high: 0 }
   for at in 1..path.size {
     invariant path.size == 0 or connect(legs, path[..at].deduped())
-    invariant follow_on(legs)
     invariant if legs.last() is some(leg) {
       total.low == leg.start.low + leg.length.low and total.high == leg.start.high + leg.length.high
     } else {
       total.low == 0 and total.high == 0
     }
-
-    invariant path.size == 0 or legs.is_empty() == every point in path[..at] { point == path[0] }
 
     if path[at - 1] == path[at] { continue }
 
@@ -145,7 +142,6 @@ fn lower_to_root(guess: i128, error: i128) -> (i128, i128) {
 
     step = (-rest - 1) / (2 * root) + 1
     prove 1 <= step <= root
-    prove (step - 1) * (step - 1) >= 0
     rest += step * (2 * root - step)
     root -= step
   }

@@ -11,9 +11,6 @@ proof fn has_ground_of_ring(bounds: Bounds, corners: [Point], spot: Spot) {
   claim bounds.has(spot)
 
   (low, high) = (arrow(spot, bounds.low), arrow(spot, bounds.high))
-  prove every corner in corners {
-    low.x <= arrow(spot, corner).x <= high.x and low.y <= arrow(spot, corner).y <= high.y
-  }
 
   (east, west) = (Arrow { x: 1, y: 0 }, Arrow { x: -1, y: 0 })
   (north, south) = (Arrow { x: 0, y: 1 }, Arrow { x: 0, y: -1 })
@@ -35,6 +32,5 @@ proof fn touches_where_it_has(bounds: Bounds, segment: Segment, at: Fraction) {
   rings.side_is_the_same_all_along(segment, at, Point { x: high.x, y: low.y })
   (spot, way) = (spot_at(segment, at), rings.heading(segment))
   (a, b) = (arrow(spot, low), arrow(spot, high))
-  prove if way.x >= 0 { way.x * a.y <= 0 <= way.x * b.y } else { way.x * b.y <= 0 <= way.x * a.y }
   prove if way.y >= 0 { way.y * a.x <= 0 <= way.y * b.x } else { way.y * b.x <= 0 <= way.y * a.x }
 }

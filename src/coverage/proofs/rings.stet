@@ -25,10 +25,6 @@ proof fn same_side(way: Arrow, a: Arrow, b: Arrow) {
   claim (cross(way, a) > 0) == (cross(way, b) > 0), (cross(way, a) < 0) == (cross(way, b) < 0)
 
   prove cross(way, a) * dot(b, b) == cross(way, b) * dot(a, b)
-  prove dot(b, b) > 0
-
-  sign_of_product(cross(way, a), dot(b, b))
-  sign_of_product(cross(way, b), dot(a, b))
 }
 
 // An edge goes into or out of the wedge just when it crosses one of its two sides.
@@ -39,18 +35,9 @@ proof fn edge_and_wedge(way: Arrow, a: Arrow, b: Arrow) {
 
   if cross(a, b) == 0 {
     same_side(way, a, b)
-    same_side(east(), a, b)
-    same_side(Arrow { x: 0, y: 1 }, a, b)
-  } else if way.y == 0 {
-    sign_of_product(way.x, a.y)
-    sign_of_product(way.x, b.y)
-    sign_of_product(a.x, b.y)
-    sign_of_product(a.y, b.x)
-  } else {
+  } else if way.y != 0 {
+    // This ties the way that the edge turns to the sides that its ends are on.
     prove cross(a, b) * way.y == cross(way, b) * a.y - cross(way, a) * b.y
-    sign_of_product(cross(a, b), way.y)
-    sign_of_product(cross(way, b), a.y)
-    sign_of_product(cross(way, a), b.y)
   }
 }
 
@@ -86,15 +73,8 @@ proof fn edge_behind(way: Arrow, a: Arrow, b: Arrow) {
   claim not sweeps_past(way, a, b)
 
   (p, q, s, t, size) = (dot(way, a), dot(way, b), cross(way, a), cross(way, b), dot(way, way))
-  prove size > 0
   prove cross(a, b) * size == p * t - q * s
   prove dot(a, b) * size == p * q + s * t
-  sign_of_product(cross(a, b), size)
-  sign_of_product(dot(a, b), size)
-  sign_of_product(p, t)
-  sign_of_product(q, s)
-  sign_of_product(p, q)
-  sign_of_product(s, t)
 }
 
 spec fn times(a: Arrow, factor: Int) -> Arrow { Arrow { x: a.x * factor, y: a.y * factor } }
@@ -107,11 +87,6 @@ proof fn scaling_keeps_signs(a: Arrow, m: Int, b: Arrow, n: Int) {
   claim (dot(times(a, m), times(b, n)) > 0) == (dot(a, b) > 0)
 
   prove cross(times(a, m), times(b, n)) == cross(a, b) * (m * n)
-  prove dot(times(a, m), times(b, n)) == dot(a, b) * (m * n)
-
-  sign_of_product(m, n)
-  sign_of_product(cross(a, b), m * n)
-  sign_of_product(dot(a, b), m * n)
 }
 
 // An edge that has two spots, which are `step` apart, runs from the first toward the second.
@@ -129,9 +104,6 @@ proof fn edge_with_two_spots(step: Arrow, a: Arrow, b: Arrow) {
   sign_of_product(side, p - q)
   sign_of_product(side, side)
   sign_of_product(p, q)
-  sign_of_product(p - size, q - size)
-  sign_of_product(dot(a, b), size)
-  sign_of_product(dot(minus(a, step), minus(b, step)), size)
 }
 
 proof fn leads_on_to_later_spot(edge: Edge, segment: Segment, first: Fraction, second: Fraction) {
@@ -149,7 +121,5 @@ proof fn leads_on_to_later_spot(edge: Edge, segment: Segment, first: Fraction, s
   scaling_keeps_signs(c, first.whole, d, first.whole)
   scaling_keeps_signs(way, apart, a, second.whole)
   scaling_keeps_signs(way, apart, b, second.whole)
-  sign_of_product(way.x, apart)
-  sign_of_product(way.y, apart)
   edge_with_two_spots(times(way, apart), times(a, second.whole), times(b, second.whole))
 }

@@ -1,26 +1,11 @@
 // Why two lists of runs that hold the same places begin with the same run.
 part of runs
 
-proof fn follows_earlier_runs(runs: [Run], earlier: Int, later: Int) {
-  require are_in_order(runs), 0 <= earlier < later < runs.size
-  claim not comes_before(runs[later].from, runs[earlier].to)
-
-  if earlier + 1 < later { follows_earlier_runs(runs, earlier, later - 1) }
-}
-
 // Only the first run holds places before its end, and only the second those from there to its end.
 proof fn holder_is_clear(runs: [Run]) {
   require are_in_order(runs)
   claim every i in 1..runs.size { not comes_before(runs[i].from, runs[0].to) }
   claim every i in 2..runs.size { not comes_before(runs[i].from, runs[1].to) }
-
-  prove every i in 1..runs.size { not comes_before(runs[i].from, runs[0].to) } by {
-    follows_earlier_runs(runs, 0, i)
-  }
-
-  prove every i in 2..runs.size { not comes_before(runs[i].from, runs[1].to) } by {
-    follows_earlier_runs(runs, 1, i)
-  }
 }
 
 proof fn begins_no_earlier(first: [Run], second: [Run]) {
@@ -33,7 +18,6 @@ proof fn begins_no_earlier(first: [Run], second: [Run]) {
   claim if coincide(first[0].from, second[0].from) { first[0].numbers == second[0].numbers }
 
   holder_is_clear(second)
-  prove first[0].holds(first[0].from)
 }
 
 // Otherwise the next run would adjoin this one, with the same numbers.
@@ -56,12 +40,7 @@ proof fn ends_no_earlier(first: [Run], second: [Run]) {
 
     holder_is_clear(first)
     prove second[0].holds(next)
-    prove not first[0].holds(next)
-    prove first.size > 1
-    prove first[0].reaches(first[1].from)
     prove first[1].holds(next)
-    prove every i in 2..first.size { not first[i].holds(next) }
-    prove first[1].numbers == second[0].numbers
   }
 }
 
@@ -71,9 +50,4 @@ proof fn rest_is_within(first: [Run], second: [Run]) {
   claim are_within(first[1..], second[1..])
 
   holder_is_clear(first)
-  prove every i in 1..first.size {
-    every place: Place {
-      if first[i].holds(place) { not second[0].holds(place) }
-    }
-  }
 }

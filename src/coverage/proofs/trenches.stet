@@ -24,10 +24,6 @@ proof fn shares_rise(ticks: Int, length: Int, a: Fraction, b: Fraction) {
   claim if precedes(a, b) and ticks * a.whole <= length * a.part {
     ticks * b.whole < length * b.part
   }
-
-  prove (length * b.part - ticks * b.whole) * a.whole
-    == (length * a.part - ticks * a.whole) * b.whole
-      + length * (b.part * a.whole - a.part * b.whole)
 }
 
 proof fn distances_rise(legs: [Leg], a: Place, b: Place, billionths: Int) {
@@ -41,15 +37,10 @@ proof fn distances_rise(legs: [Leg], a: Place, b: Place, billionths: Int) {
   }
 
   (first, second, ticks) = (legs[a.leg], legs[b.leg], billionths * ticks_per_billionth)
-  if a.leg == b.leg {
-    shares_rise(ticks - first.start.low, first.length.low, a.position, b.position)
-    shares_rise(ticks - first.start.high, first.length.high, a.position, b.position)
-  } else {
+  if a.leg != b.leg {
     starts_rise(legs, a.leg, b.leg)
     shares_rise(ticks - first.start.low, first.length.low, a.position, spans.end)
     shares_rise(ticks - first.start.high, first.length.high, a.position, spans.end)
-    shares_rise(ticks - second.start.low, second.length.low, spans.start, b.position)
-    shares_rise(ticks - second.start.high, second.length.high, spans.start, b.position)
   }
 }
 
@@ -67,7 +58,4 @@ proof fn distances_differ(legs: [Leg], a: Place, b: Place, low: Int, high: Int) 
   distances_rise(legs, Place { leg: a.leg, position: later }, b, high)
   start_bounds_are_in_order(legs, a.leg)
   shares_rise(low * ticks_per_billionth - leg.start.low, leg.length.low, a.position, later)
-  prove leg.length.low * later.part <= leg.length.high * later.part
-  prove (low * ticks_per_billionth - leg.start.low) * later.whole
-    < (high * ticks_per_billionth - leg.start.high) * later.whole
 }
