@@ -45,3 +45,35 @@ proof fn name_one_way(
   require a.tickets == b.tickets, a.names(first, numbers, at), b.names(second, numbers, at)
   claim first == second
 }
+
+proof fn answers_agree(
+  a: Index,
+  b: Index,
+  first: [Stretch],
+  second: [Stretch],
+  trench: Trench,
+  at: Moment,
+) {
+  require a.tickets == b.tickets, a.is_answer(first, trench, at), b.is_answer(second, trench, at)
+  claim first == second
+
+  prove every x: List<Run> {
+    every y: List<Run> {
+      if a.leaves(x, trench, at)
+          and a.reports(first, x, trench, at)
+          and b.leaves(y, trench, at)
+          and b.reports(second, y, trench, at) {
+        first == second
+      }
+    }
+  } by {
+    leave_the_same_places(a, b, x, y, trench, at)
+    leave_the_same_places(b, a, y, x, trench, at)
+    runs.are_unique(x, y)
+    prove every i in 0..x.size { first[i] == second[i] } by {
+      trenches.rounds_one_way(trench, x[i].from, y[i].from, first[i].from, second[i].from)
+      trenches.rounds_one_way(trench, x[i].to, y[i].to, first[i].to, second[i].to)
+      name_one_way(a, b, first[i].reason, second[i].reason, x[i].numbers, at)
+    }
+  }
+}

@@ -1,0 +1,85 @@
+// The terms that the claims of `Index.uncovered` are stated in.
+part of coverage
+
+// The ground at this position is inside some valid ticket.
+spec fn Index.covers(self, segment: Segment, position: Fraction, at: Moment) -> Bool {
+  any ticket in @tickets {
+    tickets.is_valid(ticket, at) and contains(ticket.area.corners, spot_at(segment, position))
+  }
+}
+
+spec fn Index.covers_all(self, legs: [trenches.Leg], at: Moment) -> Bool {
+  every leg in legs {
+    every position: Fraction {
+      if precedes(position, spans.end) { @covers(leg.segment, position, at) }
+    }
+  }
+}
+
+// Some valid ticket lies over this position.
+spec fn Index.clears(self, segment: Segment, position: Fraction, at: Moment) -> Bool {
+  any ticket in @tickets {
+    tickets.is_valid(ticket, at) and lies_over(ticket.area.corners, segment, position)
+  }
+}
+
+// These are the numbers of just the tickets that lie over this position, in order.
+spec fn Index.are_over(self, numbers: [Int], segment: Segment, position: Fraction) -> Bool {
+  pieces.is_rising(numbers) and every number: Int {
+    numbers.has(number)
+      == (0 <= number < @tickets.size
+        and lies_over(@tickets[number].area.corners, segment, position))
+  }
+}
+
+// This is the exact answer, in terms of every ticket and with no mention of the tree. The runs hold
+// just the places that no valid ticket lies over, and each has the numbers of the tickets that do.
+spec fn Index.leaves(self, found: [Run], trench: Trench, at: Moment) -> Bool {
+  runs.are_in_order(found) and @are_labeled(found, trench) and every place: Place {
+    any_run_holds(found, place)
+      == (trench.has(place) and not @clears(trench.legs[place.leg].segment, place.position, at))
+  }
+}
+
+spec fn Index.are_labeled(self, found: [Run], trench: Trench) -> Bool {
+  every run in found {
+    every place: Place {
+      if run.holds(place) {
+        trench.has(place) and @are_over(run.numbers, trench.legs[place.leg].segment, place.position)
+      }
+    }
+  }
+}
+
+spec fn Index.is_answer(self, stretches: [Stretch], trench: Trench, at: Moment) -> Bool {
+  any found: List<Run> {
+    @leaves(found, trench, at) and @reports(stretches, found, trench, at)
+  }
+}
+
+spec fn Index.reports(
+  self,
+  stretches: [Stretch],
+  found: [Run],
+  trench: Trench,
+  at: Moment,
+) -> Bool {
+  stretches.size == found.size
+    and every i, run in found { @describes(stretches[i], run, trench, at) }
+}
+
+spec fn Index.describes(self, stretch: Stretch, run: Run, trench: Trench, at: Moment) -> Bool {
+  trench.rounds_down_to(run.from, stretch.from)
+    and trench.rounds_up_to(run.to, stretch.to)
+    and @names(stretch.reason, run.numbers, at)
+}
+
+// The reason names the tickets with these numbers, in order, and all that's wrong with each.
+spec fn Index.names(self, reason: Reason, numbers: [Int], at: Moment) -> Bool {
+  :invalid_tickets(named) = reason else return numbers.size == 0
+  named.size == numbers.size > 0 and every i, number in numbers {
+    0 <= number < @tickets.size
+      and named[i].id == @tickets[number].id
+      and tickets.lists_faults(named[i].faults, @tickets[number], at)
+  }
+}
