@@ -9,7 +9,7 @@ import ./bounds { Bounds, surrounds }
 import ./pieces { Overlay, Piece, any_piece_holds, is_overlaid }
 import ./plane { Segment }
 import ./polygons
-import ./rings { contains, lies_over, spot_at }
+import ./rings { contains, edges, lies_over, spot_at }
 import ./runs { Run, any_run_holds }
 import ./spans { Fraction, Span, any_holds, holds, precedes }
 import ./tickets
@@ -115,7 +115,13 @@ pub fn Index.uncovered(self, trench: Trench, at: Moment) -> List<Stretch> {
     }
   }
 
+  // No stretch is made up, or rounded away.
   claim every stretch in result { stretch.from < stretch.to }
+  claim every stretch in result {
+    any run: Run {
+      @describes(stretch, run, trench, at) and @is_bare(run, trench, at)
+    }
+  }
 
   // The stretches are the exact answer's runs, rounded outward and with their reasons.
   claim @is_answer(result, trench, at)
@@ -126,6 +132,8 @@ pub fn Index.uncovered(self, trench: Trench, at: Moment) -> List<Stretch> {
       found.size > 0 or not any_run_holds(found, Place { leg, position })
     }
   }
+
+  prove every run in found { @is_bare(run, trench, at) }
 
   stretches = found.map(run => @stretch(run, trench, at))
   prove @reports(stretches, found, trench, at)

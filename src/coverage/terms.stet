@@ -16,6 +16,20 @@ spec fn Index.covers_all(self, legs: [trenches.Leg], at: Moment) -> Bool {
   }
 }
 
+// The run has a length, and no valid ticket contains any of it, but for single points on its edges.
+spec fn Index.is_bare(self, run: Run, trench: Trench, at: Moment) -> Bool {
+  run.has_length() and every place: Place {
+    if run.holds(place) {
+      trench.has(place) and every ticket in @tickets {
+        (corners, segment) = (ticket.area.corners, trench.legs[place.leg].segment)
+        if tickets.is_valid(ticket, at) and contains(corners, spot_at(segment, place.position)) {
+          any edge in edges(corners) { edge.grazes(segment, place.position) }
+        }
+      }
+    }
+  }
+}
+
 // Some valid ticket lies over this position.
 spec fn Index.clears(self, segment: Segment, position: Fraction, at: Moment) -> Bool {
   any ticket in @tickets {
