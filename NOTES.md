@@ -31,5 +31,8 @@
   before it is skipped.
 - A stretch runs on around bends, and ends where cover begins or the tickets over it change. Its
   tickets are listed in the order that they were given.
+- A ticket's faults are listed once each: not started, expired, nobody notified, and then missing
+  responses in the order that the utilities were notified.
 - A ticket that touches a trench at a single point neither cuts a stretch nor is named by it.
+- A file is refused if it gives a field twice, a time with no offset, or a point with a height.
 - Times count to the microsecond, and finer digits are dropped.

@@ -72,20 +72,40 @@ One index answers for any trench and any time. When tickets change, build a new 
 
 ## What's proved, and what's only tested
 
-The numbers are those of the rules in [NOTES.md](NOTES.md).
+The numbers are those of the rules in [NOTES.md](NOTES.md). The claims are on `Index.uncovered`, and
+hold for any tickets, trench and time.
 
-| Rule | Proved | Only tested |
-|-|-|-|
-| 1. No gap is missed | A trench keeps every leg of its path, and gets no uncovered stretches only if all of each leg is in parts that were found inside valid tickets. | Finding those parts, by clipping a leg to a polygon. |
-| 2. Invalid tickets cover nothing | A ticket has no faults just when it's valid, and a covered trench rests on valid tickets alone. | |
-| 3. Tickets cover together | A leg's gaps are exactly what the parts found on it leave out, however those adjoin or overlap. | That all the parts are found. |
-| 4. The index changes nothing | The tree loses no rectangle, and a search finds the same ones as testing each in turn. | That a ticket whose rectangle is missed can't matter, so that whole answers match. |
-| 5. Distances enclose the stretch | Given bounds on a leg's start and length, a distance along it is rounded outward. | Those bounds, and joining stretches. |
-| 6. Reasons are right | | All of it. |
+| Rule | What's proved |
+|-|-|
+| 1. No gap is missed | A trench has just the legs of its path, in order. Each place on it that's outside every valid ticket is within a returned stretch. |
+| 2. Invalid tickets cover nothing | Only a ticket that has started, hasn't expired, notified somebody and has every response counts as valid there. |
+| 3. Tickets cover together | No valid ticket contains any of a stretch, as it was before rounding, except for single points: at most one for each edge and leg. |
+| 4. The index changes nothing | The tree has every ticket, under bounds that enclose it. Its answer is the same, to the last digit, as that of an index which checks every ticket. |
+| 5. Distances enclose the stretch | Each leg's length is bounded on both sides, to within a billionth of a billionth. A stretch's ends are the nearest nine-place distances outside the sums of those bounds, and never equal. |
+| 6. Reasons are right | All along a stretch, the tickets over it are just those that it names, in the order given, each with all of its faults and no others. Stretches are in order, and two that adjoin have different tickets. |
 
-Reading the files and printing the report are only tested. The cross and dot products are proved never
-to overflow, and other arithmetic is checked at run time wherever it isn't proved.
+It's also proved that tickets are refused just when two share an id, a polygon just when it's flat, and
+a trench for having no length just when all its points are the same. When the command answers, its
+exit code is 0 if the library returned no stretch, and otherwise 1.
 
-The tests compare the index with a scan of every ticket, and with an independent model, on over a
-thousand small, crowded maps. test/large.py checks the built command on 100,000 tickets, against
+### Where the proofs stop
+
+- **"Inside" is a definition,** which is `contains` in [rings.stet](src/coverage/rings.stet): on the
+  ring, or with an odd number of edges due east. It calls none of the code that it judges. The other
+  terms are in [terms.stet](src/coverage/terms.stet).
+- **A place is a fraction of a leg,** with up to 127 bits above and below the line, and the trench's
+  very last point is left out. A crossing needs at most 123 bits, so there's such a place strictly
+  between any two. That last step is an argument, and not a proof.
+- **The claims are about calls that return.** Cross and dot products, crossings and square roots are
+  proved never to overflow. Other arithmetic and indexes are checked at run time wherever they aren't
+  proved, so a fault there would be a panic and not a wrong answer. A query isn't proved to end.
+- **Only tested:** reading the files and the time, passing them to the library, the words and numbers
+  as they're printed, the other exit codes, and refusing a trench for being too long.
+
+### The tests
+
+They compare the index with a scan of every ticket, and with an independent model in exact arithmetic,
+on over 1,500 small, crowded maps. On 500 or more of those, corners are moved by a billionth, so that
+they just miss an edge or the trench. Each stretch's distances are checked to the ninth place, along
+with its tickets and their faults. test/large.py checks the built command on 100,000 tickets, against
 answers worked out in Python.
