@@ -78,7 +78,7 @@ hold for any tickets, trench and time.
 | Rule | What's proved |
 |-|-|
 | 1. No gap is missed | A trench has just the legs of its path, in order. Each place on it that's outside every valid ticket is within a returned stretch. |
-| 2. Invalid tickets cover nothing | Only a ticket that has started, hasn't expired, notified somebody and has every response counts as valid there. |
+| 2. Invalid tickets cover nothing | A ticket is valid, and gives cover, just when it has started, hasn't expired, notified somebody and has every response. |
 | 3. Tickets cover together | No valid ticket contains any of a stretch, as it was before rounding, except for single points: at most one for each edge and leg. |
 | 4. The index changes nothing | The tree has every ticket, under bounds that enclose it. Its answer is the same, to the last digit, as that of an index which checks every ticket. |
 | 5. Distances enclose the stretch | Each leg's length is bounded on both sides, to within a billionth of a billionth. A stretch's ends are the nearest nine-place distances outside the sums of those bounds, and never equal. |

@@ -53,6 +53,8 @@ fn run(options: Options) -> Outcome {
 }
 
 fn main() -> u8 {
+  claim every run returned verdict { result == verdict.exit_code }
+
   options = cli.read<Options>("digcheck") catch e { return cli.report(e) }
   outcome = run(options) catch e {
     return io.report(e.outcome.exit_code, "digcheck: {system.unquoted_line(e.message)}")
