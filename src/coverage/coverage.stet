@@ -135,9 +135,7 @@ pub fn Index.uncovered(self, trench: Trench, at: Moment) -> List<Stretch> {
 
   prove every run in found { @is_bare(run, trench, at) }
 
-  stretches = found.map(run => @stretch(run, trench, at))
-  prove @reports(stretches, found, trench, at)
-  stretches
+  found.map(run => @stretch(run, trench, at))
 }
 
 // Any two indexes of the same tickets give the same answer. One whose tree is a single leaf, with

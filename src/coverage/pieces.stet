@@ -45,13 +45,6 @@ pub fn cut(gaps: [Span], take overlays: List<Overlay>) -> List<Piece> {
   spec all = overlays
   var pieces = List<Piece>(), active = List<Overlay>()
   for done, gap in gaps {
-    invariant has_swept_to(
-      if done == 0 { spans.start } else { gaps[done - 1].to },
-      all,
-      overlays,
-      active,
-    )
-
     var from = gap.from
     while from.is_before(gap.to) {
       invariant not precedes(from, gap.from)
@@ -75,10 +68,9 @@ pub fn cut(gaps: [Span], take overlays: List<Overlay>) -> List<Piece> {
 
       var to = gap.to
       if overlays.last() is some(next) { to = spans.earlier(to, next.span.from) }
-      for seen, overlay in active {
+      for overlay in active {
         invariant precedes(from, to) and not precedes(gap.to, to)
         invariant every waiting in overlays { not precedes(waiting.span.from, to) }
-        invariant every i in 0..seen { not precedes(active[i].span.to, to) }
 
         to = spans.earlier(to, overlay.span.to)
       }

@@ -63,9 +63,8 @@ internal fn Polygon.clip(self, segment: Segment) -> List<Span> {
     prove every at: Fraction {
       sees_side(segment, at, previous) and sees_side(segment, at, corner)
     } by {
-      rings.side_is_the_same_all_along(segment, at, previous)
-
       // So the sides that the code finds once are those that a ray from any position sees.
+      rings.side_is_the_same_all_along(segment, at, previous)
       rings.side_is_the_same_all_along(segment, at, corner)
     }
 

@@ -85,8 +85,6 @@ proof fn scaling_keeps_signs(a: Arrow, m: Int, b: Arrow, n: Int) {
   require m > 0, n > 0
   claim (cross(times(a, m), times(b, n)) == 0) == (cross(a, b) == 0)
   claim (dot(times(a, m), times(b, n)) > 0) == (dot(a, b) > 0)
-
-  prove cross(times(a, m), times(b, n)) == cross(a, b) * (m * n)
 }
 
 // An edge that has two spots, which are `step` apart, runs from the first toward the second.

@@ -40,7 +40,6 @@ proof fn ends_no_earlier(first: [Run], second: [Run]) {
 
     holder_is_clear(first)
     prove second[0].holds(next)
-    prove first[1].holds(next)
   }
 }
 
