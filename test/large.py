@@ -96,6 +96,16 @@ def check_corridor(count):
     check(tickets, path, [(x, x + 1, "no ticket") for x in places])
 
 
+def check_route(legs):
+    """One ticket follows a surveyed route bend for bend, apart from its first and last legs."""
+    path = [(4 * n * UNIT, 3 * (n % 2) * UNIT) for n in range(legs + 1)]
+    marked = path[1:-1]
+    ring = [(x, y - UNIT) for x, y in marked] + [(x, y + UNIT) for x, y in reversed(marked)]
+    ends = [0, 5 * (legs - 1) * UNIT]
+    check([(ring, True)], path, [(start, start + 5 * UNIT, "no ticket") for start in ends])
+
+
 check_city(side=320)
 check_comb(slits=50_000)
 check_corridor(count=100_000)
+check_route(legs=250_000)
