@@ -66,9 +66,11 @@ One index answers for any trench and any time. When tickets change, build a new 
 - **Distances are rounded outward** to nine places, after the verdict is reached. So the thinnest
   gap still has a length, and neighboring stretches may overlap in the last place. A distance holds
   about 9.2 billion units, and a longer trench is refused.
-- **The index** is a balanced tree of bounding rectangles. Each leg of a trench is clipped against
-  every edge of just the tickets whose rectangles it touches. Reading 100,000 tickets and checking a
-  trench across them took 0.2 s and 110 MB, and a million took 2 s and 1 GB.
+- **The index** is a balanced tree of the tickets' bounding rectangles, with another for the corners
+  of each large polygon. Each leg of a trench is clipped against just the nearby edges of the tickets
+  whose rectangles it touches. Reading 100,000 tickets and checking a trench across them took 0.2 s
+  and 110 MB, and a million took 2 s and 1 GB. A trench of 100,000 legs in a ticket of 200,000
+  corners took 0.2 s.
 
 ## What's proved, and what's only tested
 
@@ -80,7 +82,7 @@ hold for any tickets, trench and time.
 | 1. No gap is missed | A trench has just the legs of its path, in order. Each place on it that's outside every valid ticket is within a returned stretch. |
 | 2. Invalid tickets cover nothing | A ticket is valid, and gives cover, just when it has started, hasn't expired, notified somebody and has every response. |
 | 3. Tickets cover together | No valid ticket contains any of a stretch, as it was before rounding, except for single points: at most one for each edge and leg. |
-| 4. The index changes nothing | The tree has every ticket, under bounds that enclose it. Its answer is the same, to the last digit, as that of an index which checks every ticket. |
+| 4. The index changes nothing | The tree has every ticket, under bounds that enclose it. Its answer is the same, to the last digit, as that of an index which checks every edge of every ticket. |
 | 5. Distances enclose the stretch | Each leg's length is bounded on both sides, to within a billionth of a billionth. A stretch's ends are the nearest nine-place distances outside the sums of those bounds, and never equal. |
 | 6. Reasons are right | All along a stretch, the tickets over it are just those that it names, in the order given, each with all of its faults and no others. Stretches are in order, and two that adjoin have different tickets. |
 
@@ -105,7 +107,8 @@ exit code is 0 if the library returned no stretch, and otherwise 1.
 ### The tests
 
 They compare the index with a scan of every ticket, and with an independent model in exact arithmetic,
-on over 1,500 small, crowded maps. On 500 or more of those, corners are moved by a billionth, so that
+on over 1,700 small, crowded maps. On 500 or more of those, corners are moved by a billionth, so that
 they just miss an edge or the trench. Each stretch's distances are checked to the ninth place, along
 with its tickets and their faults. test/large.py checks the built command on 100,000 tickets, against
-answers worked out in Python.
+answers worked out in Python. test/growth.py checks that long trenches and the tickets along them
+take little longer together than apart.

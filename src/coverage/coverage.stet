@@ -6,6 +6,7 @@
 pub module
 
 import ./bounds { Bounds, surrounds }
+import ./outlines { Outline }
 import ./pieces { Overlay, Piece, any_piece_holds, is_overlaid }
 import ./plane { Segment }
 import ./polygons
@@ -57,8 +58,10 @@ pub DuplicateId is Shown {
   fn text(self) -> Text { "two tickets have the id {@id}" }
 }
 
-// A ticket's number is its position in `tickets`.
-pub type Index { tickets: List<Ticket>, tree: Tree }
+// A ticket's number is its position in `tickets`, and its outline's in `outlines`.
+pub type Index { tickets: List<Ticket>, outlines: List<Outline>, tree: Tree }
+  claim @outlines.size == @tickets.size
+  claim every number, ticket in @tickets { @outlines[number].fits(ticket.area.corners) }
   claim @tree.is_sound()
   claim every entry: Entry {
     if @tree.has(entry) { 0 <= entry.number < @tickets.size }
@@ -99,7 +102,8 @@ pub fn Index.of(take all: List<Ticket>) -> Index fails DuplicateId {
     entries.push(Entry { bounds: Bounds.around(ticket.area.corners), number })
   }
 
-  Index { tickets: all, tree: Tree.of(entries) }
+  outlines = all.map(ticket => Outline.of(ticket.area.corners))
+  Index { tickets: all, outlines, tree: Tree.of(entries) }
 }
 
 // Returns the stretches that no valid ticket covers, in order. The trench is wholly covered if
@@ -139,7 +143,7 @@ pub fn Index.uncovered(self, trench: Trench, at: Moment) -> List<Stretch> {
 }
 
 // Any two indexes of the same tickets give the same answer. One whose tree is a single leaf, with
-// the whole map for each ticket's bounds, checks every ticket one by one.
+// the whole map for each ticket's bounds and plain outlines, checks every edge of every ticket.
 pub proof fn tree_changes_nothing(a: Index, b: Index, trench: Trench, at: Moment) {
   require a.tickets == b.tickets
   claim a.uncovered(trench, at) == b.uncovered(trench, at)

@@ -112,12 +112,13 @@ fn real_reason(world: World, numbers: [Int]) -> Reason {
 // `unit` is the size of the grid's squares on the map.
 fn on_grid(seed: Int, unit: Distance) -> World { World.random(seed).scaled(unit.units) }
 
-// Returns an index that checks every ticket, since it gives each the whole map for its bounds.
+// Returns an index that checks every edge of every ticket, since each has a plain outline and the
+// whole map for its bounds.
 fn scanning(take all: List<Ticket>) -> Index {
   far: Coordinate = 1_000_000_000
   whole_map = Bounds.around(points([(-far, -far), (far, far)]))
   entries = List.filled_by(all.size, number => Entry { bounds: whole_map, number })
-  Index { tickets: all, tree: :leaf(entries) }
+  Index { outlines: all.map(_ => Outline.plain), tickets: all, tree: :leaf(entries) }
 }
 
 fn in_model_parts(distance: Distance) -> Integer {
@@ -174,5 +175,16 @@ test "they agree where corners miss by a billionth" (seed: u32, nudges: u32) {
 test "they agree on a fixed five hundred worlds of near misses" {
   for seed in 0..500 {
     expect_model_answer(on_grid(seed, 55_555_555.123456789).nudged(seed))
+  }
+}
+
+test "they agree on rings of many corners" (seed: u32, nudges: u32) {
+  world = World.winding(seed).scaled(each(3, 25_000_000_123_456_789))
+  expect_model_answer(if each(true, false) { world.nudged(nudges) } else { world })
+}
+
+test "they agree on a fixed two hundred worlds of such rings" {
+  for seed in 0..200 {
+    expect_model_answer(World.winding(seed).scaled(1_000_000_000))
   }
 }

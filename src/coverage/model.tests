@@ -51,6 +51,27 @@ fn random_spots(edit rng: random.Rng, count: Int, corner: Spot, side: Int) -> Li
   List.filled_by(count, _ => (corner.0 + rng.below(side), corner.1 + rng.below(side)))
 }
 
+// Has a few rings of many short edges, so that a leg is near some of them and far from the rest.
+pub fn World.winding(seed: Int) -> World {
+  var rng = random.new(seed), world = World.random(seed)
+  world.tickets.truncate(3)
+  for edit ticket in world.tickets {
+    step_count = rng.between(15, 90)
+    ticket.ring = random_walk(edit rng, step_count)
+  }
+
+  World { ..world, path: random_walk(edit rng, 6) }
+}
+
+fn random_walk(edit rng: random.Rng, step_count: Int) -> List<Spot> {
+  var (x, y) = (rng.between(-4, 4), rng.between(-4, 4))
+  List.filled_by(step_count, _ => {
+    x = (x + rng.between(-2, 2)).clamp(-30, 30)
+    y = (y + rng.between(-2, 2)).clamp(-30, 30)
+    (x, y)
+  })
+}
+
 pub fn World.scaled(self, factor: Int) -> World {
   World {
     tickets: @tickets.map(ticket => PlainTicket { ..ticket, ring: scaled(ticket.ring, factor) }),

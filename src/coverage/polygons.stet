@@ -26,26 +26,27 @@ pub fn Polygon.of(take corners: List<Point>) -> Polygon? {
   Polygon { corners }
 }
 
-// Returns the parts of the segment that are in the polygon. They may overlap, and are in no order.
+// Returns the parts of the segment that are in the ring. They may overlap, and are in no order.
 // A point where the two only touch has no length, and is left out.
-internal fn Polygon.clip(self, segment: Segment) -> List<Span> {
+internal fn clip(corners: [Point], segment: Segment) -> List<Span> {
+  require corners.size >= 1
   claim every at: Fraction {
-    if precedes(at, spans.end) { any_holds(result, at) == lies_over(@corners, segment, at) }
+    if precedes(at, spans.end) { any_holds(result, at) == lies_over(corners, segment, at) }
   }
 
   claim every span in result { precedes(span.from, span.to) }
 
   var inside = List<Span>(), crossings = List<Fraction>()
-  var previous = @corners[@corners.size - 1]
+  var previous = corners[corners.size - 1]
   var previous_side = segment.side_of(previous)
   spec first_side = previous_side
-  for done, corner in @corners {
-    invariant previous == @corners[if done == 0 { @corners.size - 1 } else { done - 1 }]
+  for done, corner in corners {
+    invariant previous == corners[if done == 0 { corners.size - 1 } else { done - 1 }]
     invariant previous_side == segment.side_of(previous)
     invariant (crossings.size % 2 == 0) == ((previous_side > 0) == (first_side > 0))
     invariant every at: Fraction {
       if precedes(at, spans.end) {
-        any_holds(inside, at) == any edge in edges(@corners)[..done] {
+        any_holds(inside, at) == any edge in edges(corners)[..done] {
           edge.leads_on(spot_at(segment, at), heading(segment))
         }
       }
@@ -54,12 +55,12 @@ internal fn Polygon.clip(self, segment: Segment) -> List<Span> {
     invariant every at: Fraction {
       if precedes(at, spans.end) {
         spans.count_after(crossings, at)
-          == ray_crossings(edges(@corners)[..done], spot_at(segment, at), heading(segment))
+          == ray_crossings(edges(corners)[..done], spot_at(segment, at), heading(segment))
       }
     }
 
     side = segment.side_of(corner)
-    prove edges(@corners)[done] == Edge { from: previous, to: corner }
+    prove edges(corners)[done] == Edge { from: previous, to: corner }
     prove every at: Fraction {
       sees_side(segment, at, previous) and sees_side(segment, at, corner)
     } by {

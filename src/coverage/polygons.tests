@@ -2,7 +2,7 @@ import ./shapes { Pair, notched, points, polygon, rectangle }
 
 // Lists the parts of a segment that are outside the polygon, in percent of its length.
 fn outside(area: Polygon, from: Pair, to: Pair) -> Text {
-  gaps = spans.gaps_between(area.clip(shapes.segment(from, to)))
+  gaps = spans.gaps_between(clip(area.corners, shapes.segment(from, to)))
   gaps.map(gap => "{percent(gap.from)}-{percent(gap.to)}").join(" ")
 }
 

@@ -86,7 +86,7 @@ pub spec fn contains(corners: [Point], spot: Spot) -> Bool {
 }
 
 // The segment is in the ring at this position, and for some length after it. This counts along the
-// segment's own line, as `Polygon.clip` does, and the next claims tie it to `contains`.
+// segment's own line, as `polygons.clip` does, and the next claims tie it to `contains`.
 pub spec fn lies_over(corners: [Point], segment: Segment, at: Fraction) -> Bool {
   (spot, way) = (spot_at(segment, at), heading(segment))
   (any edge in edges(corners) { edge.leads_on(spot, way) })

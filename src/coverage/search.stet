@@ -70,9 +70,8 @@ fn Index.uncovered_pieces(self, segment: Segment, at: Moment) -> List<Piece> {
       tickets.is_valid(@tickets[earlier], at) or invalid.has(earlier)
     }
 
-    ticket = @tickets[number]
-    if ticket.faults(at).is_empty() {
-      covered += ticket.area.clip(segment)
+    if @tickets[number].faults(at).is_empty() {
+      covered += @clip(number, segment)
     } else {
       invalid.push(number)
     }
@@ -110,6 +109,20 @@ fn Index.candidates(self, segment: Segment) -> List<Int> {
   @tree.touching(segment).map(entry => entry.number)
 }
 
+// Returns the parts of a segment that are in the ticket with this number.
+fn Index.clip(self, number: Int, segment: Segment) -> List<Span> {
+  proved require 0 <= number < @tickets.size
+  claim every position: Fraction {
+    if precedes(position, spans.end) {
+      any_holds(result, position) == lies_over(@tickets[number].area.corners, segment, position)
+    }
+  }
+
+  claim every span in result { precedes(span.from, span.to) }
+
+  polygons.clip(@outlines[number].simplify(@tickets[number].area.corners, segment), segment)
+}
+
 fn Index.overlays(self, numbers: [Int], segment: Segment) -> List<Overlay> {
   proved require every number in numbers { 0 <= number < @tickets.size }
   claim every position: Fraction {
@@ -133,7 +146,7 @@ fn Index.overlays(self, numbers: [Int], segment: Segment) -> List<Overlay> {
       }
     }
 
-    overlays += @tickets[number].area.clip(segment).map(span => Overlay { span, number })
+    overlays += @clip(number, segment).map(span => Overlay { span, number })
   }
 
   overlays
