@@ -56,6 +56,5 @@ fn Outline.shortcut(self, corners: [Point], segment: Segment) -> List<Point> {
   (head, tail) = (corners[..half], corners[half..])
   (short_head, short_tail) = (first.shortcut(head, segment), second.shortcut(tail, segment))
   proof halves_stand_in(short_head, head, short_tail, tail, segment)
-  prove head + tail == corners
   short_head + short_tail
 }

@@ -48,7 +48,7 @@ proof fn halves_stand_in(a: [Point], b: [Point], c: [Point], d: [Point], segment
     }
   } by {
     edges_of_joined(origin, a, c)
-    edges_of_joined(origin, b, d)
+    edges_of_joined(origin, b, d)  // Both chains split at the same joint.
     joined_look_alike(
       edges_after(origin, a),
       edges_after(origin, b),
@@ -58,12 +58,6 @@ proof fn halves_stand_in(a: [Point], b: [Point], c: [Point], d: [Point], segment
       heading(segment),
     )
   }
-}
-
-proof fn edge_has_no_direction(a: Point, b: Point, spot: Spot, way: Arrow) {
-  claim Edge { from: a, to: b }.crosses_ray(spot, way)
-    == Edge { from: b, to: a }.crosses_ray(spot, way)
-  claim Edge { from: a, to: b }.leads_on(spot, way) == Edge { from: b, to: a }.leads_on(spot, way)
 }
 
 // The chain and the edge between its ends make a ring, which doesn't lie over the position.
@@ -80,9 +74,6 @@ proof fn chord_looks_alike(origin: Point, corners: [Point], segment: Segment, at
   (spot, way) = (spot_at(segment, at), heading(segment))
   (lead, chord) = (Edge { from: origin, to: first }, Edge { from: first, to: last })
   prove edges(corners) == [Edge { from: last, to: first }] + edges_after(first, rest)
-  prove edges_after(origin, corners) == [lead] + edges_after(first, rest)
-  prove edges_after(origin, [first, last]) == [lead] + [chord]
-  edge_has_no_direction(first, last, spot, way)
   prove look_alike([chord], edges_after(first, rest), spot, way)
   joined_look_alike([lead], [lead], [chord], edges_after(first, rest), spot, way)
 }
