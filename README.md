@@ -88,7 +88,8 @@ hold for any tickets, trench and time.
 
 It's also proved that tickets are refused just when two share an id, a polygon just when it's flat, and
 a trench for having no length just when all its points are the same. When the command answers, its
-exit code is 0 if the library returned no stretch, and otherwise 1.
+exit code is 0 if the library returned no stretch, and otherwise 1. It never exits with 0 after failing
+to read its files or to print.
 
 ### Where the proofs stop
 

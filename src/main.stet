@@ -55,6 +55,9 @@ fn run(options: Options) -> Outcome {
 fn main() -> u8 {
   claim every run returned verdict { result == verdict.exit_code }
 
+  // No failure can pass for a covered trench. The only other 0 is cli's, after --help.
+  claim if result == 0 { run returned :covered or cli.report returned 0 }
+
   options = cli.read<Options>("digcheck") catch e { return cli.report(e) }
   outcome = run(options) catch e {
     return io.report(e.outcome.exit_code, "digcheck: {system.unquoted_line(e.message)}")
