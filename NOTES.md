@@ -7,6 +7,18 @@
   the answer that was true then. Every response therefore needs a time.
 - **Can a utility take a response back?** We assume not. A response is final, and an interim one such
   as "delayed" has to be left out of the ticket.
+- **Should an edge with no ground beside it give cover?** Today it does, so a ring that only goes out
+  along a bent line and back covers a trench on that line. We could refuse such a ring instead.
+- **Should a blank utility name be refused?** Today it's a name like any other, so a ticket that
+  notified only `""`, and has a response from `""`, is valid.
+- **Should a coordinate with more than nine places be rounded?** We refuse the file, since rounding
+  could close a gap. Many mapping tools write more, as in 0.30000000000000004, so their users have to
+  round first.
+- **Do fractions of a microsecond matter?** We drop them, so a ticket or a response can count up to a
+  microsecond early. We could round those times up, or refuse them.
+- **Can thousands of tickets crowd around one place?** We assume not. Every leg is checked against
+  each ticket whose bounding rectangle it touches, so 20,000 legs across 20,000 long diagonal strips
+  take over a minute. That would need an index of tighter shapes.
 
 ## Rules that must always hold
 1. I'm never told that a trench is covered if any length of it, however thin, lies outside every

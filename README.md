@@ -103,7 +103,8 @@ to read its files or to print.
   proved never to overflow. Other arithmetic and indexes are checked at run time wherever they aren't
   proved, so a fault there would be a panic and not a wrong answer. A query isn't proved to end.
 - **Only tested:** reading the files and the time, passing them to the library, the words and numbers
-  as they're printed, the other exit codes, and refusing a trench for being too long.
+  as they're printed, the trench's total length, which code a failure exits with, and refusing a
+  trench for being too long.
 
 ### The tests
 
