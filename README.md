@@ -88,8 +88,8 @@ hold for any tickets, trench and time.
 
 It's also proved that tickets are refused just when two share an id, a polygon just when it's flat, and
 a trench for having no length just when all its points are the same. When the command answers, its
-exit code is 0 if the library returned no stretch, and otherwise 1. It never exits with 0 after failing
-to read its files or to print.
+exit code is 0 if the library returned no stretch, and otherwise 1. Apart from `--help`, it never
+exits with 0 unless the library has said that the trench is covered.
 
 ### Where the proofs stop
 
@@ -103,8 +103,8 @@ to read its files or to print.
   proved never to overflow. Other arithmetic and indexes are checked at run time wherever they aren't
   proved, so a fault there would be a panic and not a wrong answer. A query isn't proved to end.
 - **Only tested:** reading the files and the time, passing them to the library, the words and numbers
-  as they're printed, the trench's total length, which code a failure exits with, and refusing a
-  trench for being too long.
+  as they're printed, the trench's total length, noticing that a read or a print failed, the other
+  exit codes, and refusing a trench for being too long.
 
 ### The tests
 
