@@ -61,8 +61,8 @@ One index answers for any trench and any time. When tickets change, build a new 
   utility and each one's response has been received by then.
 - **A boundary line is inside its ticket,** so a trench along an edge or a seam is covered.
 - **The geometry is exact,** with no floats and no tolerance. Coordinates are decimals of up to nine
-  places, within a billion of zero, and crossings are fractions. A coordinate with more places is
-  refused, since rounding it could close a real gap.
+  places, within a billion of zero, and crossings are fractions. A coordinate with more places, such
+  as 0.30000000000000004, is refused. It's never rounded, since that could close a real gap.
 - **Distances are rounded outward** to nine places, after the verdict is reached. So the thinnest
   gap still has a length, and neighboring stretches may overlap in the last place. A distance holds
   about 9.2 billion units, and a longer trench is refused.
@@ -71,6 +71,13 @@ One index answers for any trench and any time. When tickets change, build a new 
   whose rectangles it touches. Reading 100,000 tickets and checking a trench across them took 0.2 s
   and 110 MB, and a million took 2 s and 1 GB. A trench of 100,000 legs in a ticket of 200,000
   corners took 0.2 s.
+
+## Limits
+
+- **Thousands of tickets over one place may be slow.** Every leg is checked against each ticket whose
+  bounding rectangle it touches, so 20,000 legs across 20,000 long diagonal strips take over a minute.
+- **A time outside the years 0 to 9999 is printed as the nearest one inside them.** The verdict still
+  goes by the time that was given.
 
 ## What's proved, and what's only tested
 
