@@ -1,4 +1,5 @@
 // These tests run the real main on a simulated machine.
+import json
 import server/scenarios { CommandResult, run_command, start_command, write_file }
 
 const demo_tickets: [u8] = embed "../demo/tickets.json"
@@ -26,6 +27,49 @@ fn with_tickets_changed(from: Str, to: Str) -> CommandResult {
 
 fn refusal(message: Str) -> CommandResult {
   CommandResult { exit_code: 2, stderr: "digcheck: {message}\n" }
+}
+
+// A ticket as its file has it. With the defaults, it's valid at the time that the demo is checked.
+data Written {
+  id: Text = "B-1",
+  polygon: Text = "[[0, 0], [40, 0], [40, 20], [0, 20]]",
+  starts: Text = "2027-01-04T08:00:00Z",
+  expires: Text = "2027-01-25T08:00:00Z",
+  notified: List<Text> = ["gas"],
+  responses: List<(Text, Text)> = answers(["gas"]),
+}
+
+fn answers(utilities: [Text]) -> List<(Text, Text)> {
+  utilities.map(utility => (utility, "2027-01-02T10:00:00Z"))
+}
+
+fn Written.to_json(self) -> Text {
+  responses = @responses.map(((utility, received)) => {
+    json.object().put("utility", utility).put("received", received).finish()
+  })
+
+  """
+    \{"id": {json.quote(@id)}, "polygon": {@polygon},
+    "starts": "{@starts}", "expires": "{@expires}",
+    "notified": {json.encode(@notified)}, "responses": {json_list(responses)}}
+    """
+}
+
+fn json_list(items: [Text]) -> Text { "[" + items.join(", ") + "]" }
+
+fn write_files(tickets: [Written], trench: Str = "[[0, 5], [30, 5]]") {
+  write_file("tickets", json_list(tickets.map(ticket => ticket.to_json())))
+  write_file("trench", trench)
+}
+
+fn with_tickets(tickets: [Written]) -> CommandResult {
+  write_files(tickets)
+  check_demo()
+}
+
+fn wholly_uncovered(reason: Str, at: Str = "2027-01-06T08:00:00Z") -> CommandResult {
+  stdout = "NOT COVERED at {at} (trench length 30)\n0 to 30: {reason}\n"
+  CommandResult { exit_code: 1, stdout }
 }
 
 test "the demo's uncovered stretches are listed" with scenarios {
@@ -78,6 +122,35 @@ test "bad tickets are refused" with scenarios {
       == refusal(`tickets: "[2].notified": is needed`)
     expect with_tickets_changed(`"utility": "power",`, `"utility": "power", "status": "delayed",`)
       == refusal(`tickets: "[2].responses[0]": line 30: the name at column 40 isn't allowed here`)
+  })
+}
+
+test "a ticket that notified only a blank name gets no verdict" with scenarios {
+  with_demo(() => {
+    expect with_tickets([Written { id: "B-7", notified: [""], responses: answers([""]) }])
+      == refusal("tickets: ticket B-7 notified a utility with a blank name")
+  })
+}
+
+test "a blank name is refused even in an expired ticket far from the trench" with scenarios {
+  far = Written {
+    id: "B-8",
+    polygon: "[[500, 500], [540, 500], [500, 540]]",
+    expires: "2027-01-05T08:00:00Z",
+    notified: ["gas", " \t"],
+  }
+
+  with_demo(() => {
+    expect with_tickets([Written {}, far])
+      == refusal("tickets: ticket B-8 notified a utility with a blank name")
+  })
+}
+
+test "names aren't trimmed, and a response from a blank one is ignored" with scenarios {
+  responses = answers(["", "city gas", "water"])
+  with_demo(() => {
+    expect with_tickets([Written { id: "B-2", notified: ["city gas", " water"], responses }])
+      == wholly_uncovered("ticket B-2 (no response from  water)")
   })
 }
 
