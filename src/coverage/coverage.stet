@@ -13,7 +13,7 @@ import ./polygons
 import ./rings { contains, edges, lies_over, spot_at }
 import ./runs { Run, any_run_holds }
 import ./spans { Fraction, Span, any_holds, holds, precedes }
-import ./tickets
+import ./tickets { names_its_utilities }
 import ./tree { Entry, Tree }
 import ./trenches { Place, comes_before }
 
@@ -60,6 +60,8 @@ pub DuplicateId is Shown {
 
 // A ticket's number is its position in `tickets`, and its outline's in `outlines`.
 pub type Index { tickets: List<Ticket>, outlines: List<Outline>, tree: Tree }
+  // Only an index gives a verdict, so there's none for tickets of which one notified a blank name.
+  claim every ticket in @tickets { names_its_utilities(ticket) }
   claim @outlines.size == @tickets.size
   claim every number, ticket in @tickets { @outlines[number].fits(ticket.area.corners) }
   claim @tree.is_sound()

@@ -32,6 +32,14 @@ pub Fault is Shown {
   }
 }
 
+// No name that the ticket notified is blank. Fewer characters count as blank here than in std's
+// `is_blank` or `trim`.
+pub spec fn names_its_utilities(ticket: Ticket) -> Bool {
+  every name in ticket.notified {
+    any byte in name.bytes { byte is not ' ' | '\t' | '\n' | '\r' }
+  }
+}
+
 pub spec fn is_valid(ticket: Ticket, at: Moment) -> Bool {
   ticket.starts <= at < ticket.expires
     and ticket.notified.size > 0
