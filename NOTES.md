@@ -12,10 +12,13 @@ None.
 4. The index gives me the same answer as checking every ticket one by one.
 5. The distances that I'm given enclose the whole uncovered stretch, and never round it away.
 6. Each uncovered stretch names just the tickets that lie over it, and all that's wrong with each.
+7. I never get a verdict from tickets of which one notified a blank name.
 
 ## Other rules
-- A utility's name has to match exactly, case included. A response from one that wasn't notified is
-  ignored.
+- A name is blank if it's empty, or has only spaces, tabs, line feeds and carriage returns. If any
+  ticket notified one, wherever it lies and whatever its times, the tickets are refused.
+- Other names have to match exactly, untrimmed and case included. A response from a utility that
+  wasn't notified is ignored, even if its name is blank.
 - A response counts from when it was received, and is final. So an interim one, such as "delayed",
   has to be left out of the ticket.
 - Two tickets with one id, or a polygon whose corners are all on one line, are refused, and then

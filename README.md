@@ -53,7 +53,8 @@ fn main() {
 }
 ```
 
-One index answers for any trench and any time. When tickets change, build a new one.
+One index answers for any trench and any time. When tickets change, build a new one. `Index.of` fails
+with `DuplicateId` if two tickets share an id, or with `BlankUtility` if one notified a blank name.
 
 ## How it decides
 
@@ -81,8 +82,8 @@ One index answers for any trench and any time. When tickets change, build a new 
 
 ## What's proved, and what's only tested
 
-The numbers are those of the rules in [NOTES.md](NOTES.md). The claims are on `Index.uncovered`, and
-hold for any tickets, trench and time.
+The numbers are those of the rules in [NOTES.md](NOTES.md). The claims hold for any tickets, trench
+and time.
 
 | Rule | What's proved |
 |-|-|
@@ -92,11 +93,13 @@ hold for any tickets, trench and time.
 | 4. The index changes nothing | The tree has every ticket, under bounds that enclose it. Its answer is the same, to the last digit, as that of an index which checks every edge of every ticket. |
 | 5. Distances enclose the stretch | Each leg's length is bounded on both sides, to within a billionth of a billionth. A stretch's ends are the nearest nine-place distances outside the sums of those bounds, and never equal. |
 | 6. Reasons are right | All along a stretch, the tickets over it are just those that it names, in the order given, each with all of its faults and no others. Stretches are in order, and two that adjoin have different tickets. |
+| 7. A blank name gets no verdict | No index holds a ticket that notified a blank name. |
 
-It's also proved that tickets are refused just when two share an id, a polygon just when it's flat, and
-a trench for having no length just when all its points are the same. When the command answers, its
-exit code is 0 if the library returned no stretch, and otherwise 1. Apart from `--help`, it never
-exits with 0 unless the library has said that the trench is covered.
+It's also proved that tickets are refused just when two share an id or one notified a blank name, and
+that a refusal for a blank name gives the id of such a ticket. A polygon is refused just when it's
+flat, and a trench for having no length just when all its points are the same. When the command
+answers, its exit code is 0 if the library returned no stretch, and otherwise 1. Apart from `--help`,
+it never exits with 0 unless the library has said that the trench is covered.
 
 ### Where the proofs stop
 

@@ -58,6 +58,12 @@ pub DuplicateId is Shown {
   fn text(self) -> Text { "two tickets have the id {@id}" }
 }
 
+pub data BlankUtility { id: Text }
+
+pub BlankUtility is Shown {
+  fn text(self) -> Text { "ticket {@id} notified a utility with a blank name" }
+}
+
 // A ticket's number is its position in `tickets`, and its outline's in `outlines`.
 pub type Index { tickets: List<Ticket>, outlines: List<Outline>, tree: Tree }
   // Only an index gives a verdict, so there's none for tickets of which one notified a blank name.
@@ -82,9 +88,16 @@ spec fn has_distinct_ids(all: [Ticket]) -> Bool {
 }
 
 // Two tickets with one id are refused, since a stale copy could cover what the real one doesn't.
-pub fn Index.of(take all: List<Ticket>) -> Index fails DuplicateId {
+// So is a ticket that notified a blank name, wherever it lies and whatever its times.
+pub fn Index.of(take all: List<Ticket>) -> Index fails DuplicateId | BlankUtility {
   claim if succeeds { identical(result.tickets, old all) }
-  claim succeeds == has_distinct_ids(old all)
+  claim succeeds
+    == (has_distinct_ids(old all) and every ticket in old all { names_its_utilities(ticket) })
+
+  claim if fails DuplicateId(_) { not has_distinct_ids(old all) }
+  claim if fails BlankUtility { id } {
+    any ticket in old all { ticket.id == id and not names_its_utilities(ticket) }
+  }
 
   var ids = Set<Text>(), entries = List<Entry>()
   for number, ticket in all {
@@ -100,6 +113,7 @@ pub fn Index.of(take all: List<Ticket>) -> Index fails DuplicateId {
     }
 
     if ids.has(ticket.id) { fail DuplicateId { id: ticket.id } }
+    if ticket.notified_blank_name() { fail BlankUtility { id: ticket.id } }
     ids.add(ticket.id)
     entries.push(Entry { bounds: Bounds.around(ticket.area.corners), number })
   }

@@ -75,6 +75,21 @@ test "two tickets with one id are refused" {
   expect Index.of([valid("A", notched()), expired("A", notched())]) fails DuplicateId { id: "A" }
 }
 
+test "a blank name is refused, wherever it is among the tickets and their names" {
+  var all = ["A", "B", "C"].map(id => valid(id, notched()))
+  number = each(0..3)
+  all[number].notified.insert(each(0, 1), each("", " ", "\t", "\n", "\r", "\r\n \t "))
+  id = all[number].id
+  expect Index.of(all) fails BlankUtility { id }
+}
+
+test "no other kind of space makes a name blank" {
+  utility = each("\u{b}", "\u{c}", "\u{a0}", "\u{200b}", "\u{3000}", " a ")
+  responses = [Response { utility, received: now }]
+  ticket = Ticket { ..valid("A", notched()), notified: [utility], responses }
+  expect uncovered([ticket], [(0, 1), (9, 1)]).is_empty()
+}
+
 // The model's unit is a billionth of the map's.
 fn real_points(spots: [Spot]) -> List<Point> {
   spots.map(((x, y)) => Point { x: Coordinate.units(x), y: Coordinate.units(y) })

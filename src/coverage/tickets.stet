@@ -40,6 +40,14 @@ pub spec fn names_its_utilities(ticket: Ticket) -> Bool {
   }
 }
 
+const blanks = ascii_set(" \t\n\r")
+
+internal fn Ticket.notified_blank_name(self) -> Bool {
+  claim result == not names_its_utilities(self)
+
+  @notified.any(name => name.bytes.all(byte => blanks.has(byte)))
+}
+
 pub spec fn is_valid(ticket: Ticket, at: Moment) -> Bool {
   ticket.starts <= at < ticket.expires
     and ticket.notified.size > 0
