@@ -112,6 +112,19 @@ test "a bad trench is refused, and a coordinate is never rounded" with scenarios
   })
 }
 
+const both_limits = "must be -1000000000 to 1000000000, and have at most 9 digits after the point"
+
+test "a tiny or a huge coordinate is told of both limits, in either file" with scenarios {
+  with_demo(() => {
+    for number in ["6.123233995736766e-16", "1e-10", "1.5e-9", "1e-400", "1e10", "1e400"] {
+      write_files([Written {}], "[[{number}, 5], [30, 5]]")
+      expect check_demo() == refusal(`trench: "[0][0]": ` + both_limits)
+      expect with_tickets([Written { polygon: "[[0, 0], [40, {number}], [40, 20], [0, 20]]" }])
+        == refusal(`tickets: "[0].polygon[1][1]": ` + both_limits)
+    }
+  })
+}
+
 test "bad tickets are refused" with scenarios {
   with_demo(() => {
     expect with_tickets_changed("A-102", "A-101")
