@@ -35,6 +35,8 @@ None.
 - A ticket's faults are listed once each: not started, expired, nobody notified, and then missing
   responses in the order that the utilities were notified.
 - A ticket that touches a trench at a single point neither cuts a stretch nor is named by it.
+- A coordinate that's too large or has too many places is refused with its position, and with a
+  limit that it breaks. The message may give both limits.
 - A file is refused if it gives a field twice, a time with no offset, or a point with a height.
 - Fractions of a microsecond are dropped, so a start, an expiry or a response can count up to a
   microsecond early.

@@ -21,14 +21,25 @@ pub FlatPolygon is Shown {
   fn text(self) -> Text { "ticket {@id} needs three corners that aren't on one line" }
 }
 
-// An unknown field is refused, since one such as "holes" or "canceled" may mean that there's less
-// cover than the rest of the ticket says.
 pub fn parse_tickets(source: [u8]) -> Index {
-  Index.of(json.decode_strict<List<TicketEntry>>(source).map(entry => entry.ticket()))
+  Index.of(decode<List<TicketEntry>>(source).map(entry => entry.ticket()))
 }
 
-pub fn parse_trench(source: [u8]) -> Trench {
-  Trench.through(points(json.decode_strict<Pairs>(source)))
+pub fn parse_trench(source: [u8]) -> Trench { Trench.through(points(decode<Pairs>(source))) }
+
+// An unknown field is refused, since one such as "holes" or "canceled" may mean that there's less
+// cover than the rest of the ticket says.
+fn decode<T: Json + Owned>(source: [u8]) -> T {
+  json.decode_strict<T>(source) catch e {
+    // json says this both of a huge number and of a tiny one, such as 1e-10. The only numbers in
+    // these files are coordinates.
+    if e.reason != "is out of range" { fail e }
+
+    fail json.Error {
+      ..e,
+      reason: "must be -1000000000 to 1000000000, and have at most 9 digits after the point",
+    }
+  }
 }
 
 fn TicketEntry.ticket(self) -> Ticket {
