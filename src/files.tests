@@ -1,3 +1,5 @@
+import time { Timestamp }
+
 // This is narrow enough for any i32, times such a power of ten, to fit in an i128 as billionths.
 type Exponent = Int where -28 <= it <= 19
 
@@ -58,4 +60,75 @@ test "a coordinate is refused just if it breaks a limit, and is told which" (
 test "that holds on both sides of each limit, at every power of ten" {
   digits: i32 = each(0, 1, -15, 1_000_000_000, -1_000_000_001)
   for exponent in -28..=19 { expect_fair_complaints(digits, exponent) }
+}
+
+fn json_list<T>(items: [T], write: fn(T) -> Text) -> Text {
+  "[" + items.map(item => write(item)).join(", ") + "]"
+}
+
+fn path_json(path: [Point]) -> Text { json_list(path, point => "[{point.x}, {point.y}]") }
+
+// Microseconds from 1970, within the years 0 to 9999.
+type Micros = Int where -62_167_219_200_000_000 <= it < 253_402_300_800_000_000
+
+fn moment(micros: Micros) -> Moment { Moment.epoch() + 1us * micros }
+
+fn time_text(micros: Micros) -> Text { "{Timestamp.of(moment(micros))}" }
+
+// Any ticket that a file can hold. It's written out by hand, so that a slip in TicketEntry can't
+// change both sides of the test.
+data Drawn {
+  id: Text,
+  corners: List<Point>,
+  starts: Micros,
+  expires: Micros,
+  notified: List<Text>,
+  responses: List<(Text, Micros)>,
+}
+
+fn Drawn.to_json(self) -> Text {
+  responses = json_list(@responses, ((utility, received)) => {
+    json.object().put("utility", utility).put("received", time_text(received)).finish()
+  })
+
+  """
+    \{"id": {json.quote(@id)}, "polygon": {path_json(@corners)},
+    "starts": "{time_text(@starts)}", "expires": "{time_text(@expires)}",
+    "notified": {json.encode(@notified)}, "responses": {responses}}
+    """
+}
+
+fn Drawn.ticket(self) -> Ticket {
+  Ticket {
+    id: @id,
+    area: Polygon.of(@corners) else fail FlatPolygon { id: @id },
+    starts: moment(@starts),
+    expires: moment(@expires),
+    notified: @notified,
+    responses: @responses.map(((utility, at)) => Response { utility, received: moment(at) }),
+  }
+}
+
+test "a file's tickets are indexed, or refused, as if given to the library" (all: List<Drawn>) {
+  var kept = List<Drawn>()
+  for next in all {
+    kept.push(next)
+    source = json_list(kept, drawn => drawn.to_json())
+    expected = Index.of(kept.map(drawn => drawn.ticket())) catch e {
+      expect complaint(() => { _ = parse_tickets(source) }) == "{e}"
+      _ = kept.pop()  // Otherwise nearly every long list would only test a refusal.
+      continue
+    }
+
+    expect parse_tickets(source) == expected
+  }
+}
+
+test "a file's trench is built, or refused, as if given to the library" (path: List<Point>) {
+  expected = Trench.through(path) catch e {
+    expect complaint(() => { _ = parse_trench(path_json(path)) }) == "{e}"
+    return
+  }
+
+  expect parse_trench(path_json(path)) == expected
 }

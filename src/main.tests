@@ -1,5 +1,6 @@
 // These tests run the real main on a simulated machine.
 import json
+import time { Timestamp }
 import server/scenarios { CommandResult, run_command, start_command, write_file }
 
 const demo_tickets: [u8] = embed "../demo/tickets.json"
@@ -98,6 +99,39 @@ test "the time is now unless it's given" with scenarios {
   with_demo(() => {
     expect run_command("tickets trench").stdout
       .starts_with("NOT COVERED at {time.date(Clock.now())}T")
+  })
+}
+
+test "without --at, a ticket that starts in half an hour covers nothing yet" with scenarios {
+  with_demo(() => {
+    before = Clock.now()
+    starts = Timestamp.of(before + 30m)
+    write_files([
+      Written {
+        starts: "{starts}",
+        expires: "{before + 24h}",
+        responses: [("gas", "{before - 24h}")],
+      },
+    ])
+
+    answer = run_command("tickets trench")
+    at = answer.stdout.words().get(3) else ""
+    expect answer == wholly_uncovered("ticket B-1 (doesn't start until {starts})", at)
+    expect time.parse(at) is some(printed) and before <= printed <= Clock.now()
+  })
+}
+
+test "a fully answered ticket covers nothing a second before it starts" with scenarios {
+  with_demo(() => {
+    expect with_tickets([Written { id: "B-3", starts: "2027-01-06T08:00:01Z" }])
+      == wholly_uncovered("ticket B-3 (doesn't start until 2027-01-06T08:00:01Z)")
+  })
+}
+
+test "every utility in the file has to respond" with scenarios {
+  with_demo(() => {
+    expect with_tickets([Written { id: "B-4", notified: ["gas", "water", "power"] }])
+      == wholly_uncovered("ticket B-4 (no response from water; no response from power)")
   })
 }
 
