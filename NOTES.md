@@ -13,6 +13,8 @@ None.
 5. The distances that I'm given enclose the whole uncovered stretch, and never round it away.
 6. Each uncovered stretch names just the tickets that lie over it, and all that's wrong with each.
 7. I never get a verdict from tickets of which one notified a blank name.
+8. The command judges the tickets and the trench just as my files give them, at the time that I asked
+   for, or else now.
 
 ## Other rules
 - A name is blank if it's empty, or has only spaces, tabs, line feeds and carriage returns. If any

@@ -94,6 +94,7 @@ and time.
 | 5. Distances enclose the stretch | Each leg's length is bounded on both sides, to within a billionth of a billionth. A stretch's ends are the nearest nine-place distances outside the sums of those bounds, and never equal. |
 | 6. Reasons are right | All along a stretch, the tickets over it are just those that it names, in the order given, each with all of its faults and no others. Stretches are in order, and two that adjoin have different tickets. |
 | 7. A blank name gets no verdict | No index holds a ticket that notified a blank name. |
+| 8. Your files are judged, at your time | The library gets just the tickets and the points that were decoded from the two named files, in order, with no field changed. It's asked about the time of `--at`, to the microsecond, or else the clock's. The decoding itself is only tested. |
 
 It's also proved that tickets are refused just when two share an id or one notified a blank name, and
 that a refusal for a blank name gives the id of such a ticket. A polygon is refused just when it's
@@ -112,7 +113,7 @@ it never exits with 0 unless the library has said that the trench is covered.
 - **The claims are about calls that return.** Cross and dot products, crossings and square roots are
   proved never to overflow. Other arithmetic and indexes are checked at run time wherever they aren't
   proved, so a fault there would be a panic and not a wrong answer. A query isn't proved to end.
-- **Only tested:** reading the files and the time, passing them to the library, the words and numbers
+- **Only tested:** decoding the JSON and the command line, with the times in them, the words and numbers
   as they're printed, the trench's total length, noticing that a read or a print failed, the other
   exit codes, and refusing a trench for being too long.
 
@@ -124,3 +125,7 @@ they just miss an edge or the trench. Each stretch's distances are checked to th
 with its tickets and their faults. test/large.py checks the built command on 100,000 tickets, against
 answers worked out in Python. test/growth.py checks that long trenches and the tickets along them
 take little longer together than apart.
+
+Drawn tickets and trenches are written as JSON, and have to read back just as the library would take
+them directly. Drawn coordinates, with and without exponents, have to be refused just when they break
+a limit, with a message that gives it.

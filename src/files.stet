@@ -21,11 +21,46 @@ pub FlatPolygon is Shown {
   fn text(self) -> Text { "ticket {@id} needs three corners that aren't on one line" }
 }
 
+spec fn are_same_points(pairs: Pairs, path: [Point]) -> Bool {
+  path.size == pairs.size and every i, point in path { (point.x, point.y) == pairs[i] }
+}
+
+spec fn is_same_ticket(entry: TicketEntry, ticket: Ticket) -> Bool {
+  ticket.id == entry.id
+    and are_same_points(entry.polygon, ticket.area.corners)
+    and ticket.starts == entry.starts
+    and ticket.expires == entry.expires
+    and ticket.notified == entry.notified
+    and ticket.responses.size == entry.responses.size
+    and every i, response in ticket.responses {
+      response.utility == entry.responses[i].utility
+        and response.received == entry.responses[i].received
+    }
+}
+
 pub fn parse_tickets(source: [u8]) -> Index {
+  // The index is of just the file's tickets, in order, with no field changed.
+  claim if succeeds {
+    last json.decode_strict<List<TicketEntry>>(source) returned entries
+      and last Index.of(all) returned index
+      and identical(result, index)
+      and all.size == entries.size
+      and every i, ticket in all { is_same_ticket(entries[i], ticket) }
+  }
+
   Index.of(decode<List<TicketEntry>>(source).map(entry => entry.ticket()))
 }
 
-pub fn parse_trench(source: [u8]) -> Trench { Trench.through(points(decode<Pairs>(source))) }
+pub fn parse_trench(source: [u8]) -> Trench {
+  claim if succeeds {
+    last json.decode_strict<Pairs>(source) returned pairs
+      and last Trench.through(path) returned trench
+      and identical(result, trench)
+      and are_same_points(pairs, path)
+  }
+
+  Trench.through(points(decode<Pairs>(source)))
+}
 
 // An unknown field is refused, since one such as "holes" or "canceled" may mean that there's less
 // cover than the rest of the ticket says.

@@ -29,7 +29,18 @@ data Failure { outcome: Outcome, message: Text }
 fn bad_input(take message: Text) -> Failure { Failure { outcome: :bad_input, message } }
 
 fn read(file: cli.File) -> List<u8> {
+  claim if succeeds {
+    last io.Reader.read_all(input) returned contents
+      and input.name == file.path().display()
+      and input.position() == 0
+      and result == contents
+  }
+
   io.reader(file.path()).read_all() catch e { fail bad_input(e.unquoted()) }
+}
+
+spec fn was_read(file: cli.File, source: [u8]) -> Bool {
+  any read(named) returned contents { identical(named, file) and contents == source }
 }
 
 fn run(options: Options) -> Outcome {
@@ -37,6 +48,24 @@ fn run(options: Options) -> Outcome {
   claim if succeeds {
     last coverage.Index.uncovered returned stretches
       and result.exit_code == if stretches.is_empty() { 0 } else { 1 }
+  }
+
+  // The library is asked about the files that were named, at the time asked for, or else now.
+  claim before coverage.Index.uncovered(index, trench, _) {
+    last files.parse_tickets(tickets_source) returned parsed_index
+      and last files.parse_trench(trench_source) returned parsed_trench
+      and identical(index, parsed_index)
+      and identical(trench, parsed_trench)
+      and was_read(options.tickets, tickets_source)
+      and was_read(options.trench, trench_source)
+  }
+
+  claim before coverage.Index.uncovered(_, _, at) {
+    if options.at is some(asked) {
+      at == asked.moment()
+    } else {
+      last Clock.now returned now and at == now
+    }
   }
 
   (tickets_json, trench_json) = (read(options.tickets), read(options.trench))
@@ -57,6 +86,10 @@ fn main() -> u8 {
 
   // No failure can pass for a covered trench. The only other 0 is cli's, after --help.
   claim if result == 0 { run returned :covered or cli.report returned 0 }
+
+  claim before run(options) {
+    last cli.read<Options> returned given and identical(options, given)
+  }
 
   options = cli.read<Options>("digcheck") catch e { return cli.report(e) }
   outcome = run(options) catch e {
