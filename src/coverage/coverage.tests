@@ -41,6 +41,11 @@ test "a gap far thinner than a billionth is reported, and has a length" {
   expect uncovered([west, east], [(-1, 0), (1, 0)]).is_empty()
 }
 
+test "an edge gives cover even with no ground beside it" {
+  bent = valid("bent", polygon([(0, 0), (3, 4), (6, 0), (3, 4)]))
+  expect uncovered([bent], [(0, 0), (3, 4), (6, 0), (0, 0)]) == [bare(10, 16)]
+}
+
 test "a trench that doubles back over a notch is uncovered twice" {
   expect uncovered([valid("U", notched())], [(1, 5), (9, 5), (1, 5)]) == [bare(3, 5), bare(11, 13)]
 }
