@@ -113,9 +113,9 @@ it never exits with 0 unless the library has said that the trench is covered.
 - **The claims are about calls that return.** Cross and dot products, crossings and square roots are
   proved never to overflow. Other arithmetic and indexes are checked at run time wherever they aren't
   proved, so a fault there would be a panic and not a wrong answer. A query isn't proved to end.
-- **Only tested:** decoding the JSON and the command line, with the times in them, the words and numbers
-  as they're printed, the trench's total length, noticing that a read or a print failed, the other
-  exit codes, and refusing a trench for being too long.
+- **Only tested:** decoding the JSON and the command line, the words and numbers as they're printed,
+  the trench's total length, noticing that a read or a print failed, the other exit codes, refusing a
+  trench for being too long, and that the command doesn't refuse good files.
 
 ### The tests
 
