@@ -14,7 +14,13 @@ None.
 6. Each uncovered stretch names just the tickets that lie over it, and all that's wrong with each.
 7. I never get a verdict from tickets of which one notified a blank name.
 8. The command judges the tickets and the trench just as my files give them, at the time that I asked
-   for, or else now.
+   for, or else now. With `--until`, it judges them from then until just before that time.
+9. At every moment of my window, the lapses that hold then are just the stretches that a check at that
+   moment gives me, however short the lapse or thin the stretch.
+10. I'm never told that all is covered, or that renewal can wait, through a moment at which any of my
+    trench is uncovered.
+11. Valid tickets that follow one another cover my trench together, with no false lapse at the
+    handover.
 
 ## Other rules
 - A name is blank if it's empty, or has only spaces, tabs, line feeds and carriage returns. If any
@@ -42,3 +48,7 @@ None.
 - A file is refused if it gives a field twice, a time with no offset, or a point with a height.
 - Fractions of a microsecond are dropped, so a start, an expiry or a response can count up to a
   microsecond early.
+- A window's ends lose their fractions of a microsecond too, so one that starts and ends within the
+  same microsecond is refused.
+- If a window has no lapse, the library gives the whole window as its one covered period. The command
+  prints no line for that.
