@@ -1,5 +1,6 @@
 // Locate tickets, and when one allows digging.
 import time { Timestamp }
+import ./periods { Period }
 import ./polygons { Polygon }
 
 // A utility's final word that it has marked its lines, or has none there.
@@ -116,4 +117,46 @@ pub fn Ticket.faults(self, at: Moment) -> List<Fault> {
 
 fn Ticket.has_heard_from(self, utility: Str, at: Moment) -> Bool {
   @responses.any(response => response.utility == utility and response.received <= at)
+}
+
+// Returns the one period in which the ticket is valid. It's empty if the ticket never is.
+internal fn Ticket.valid_period(self) -> Period {
+  claim every at: Moment { result.holds(at) == is_valid(self, at) }
+
+  never_valid = Period { from: @expires, until: @expires }
+  if @notified.is_empty() { return never_valid }
+
+  var from = @starts
+  for done, utility in @notified {
+    invariant every at: Moment {
+      (from <= at)
+        == (@starts <= at and every name in @notified[..done] { @has_heard_from(name, at) })
+    }
+
+    received = @first_response(utility) else return never_valid
+    from = max(from, received)
+  }
+
+  Period { from, until: @expires }
+}
+
+// Returns the first moment after this one at which the ticket's faults are different, if any.
+internal fn Ticket.next_change(self, after: Moment) -> Moment? {
+  var changes: List<Moment> = [@starts, @expires]
+  changes += @notified.filter_map(utility => @first_response(utility))
+  changes.retain(change => after < change)
+  changes.min()
+}
+
+fn Ticket.first_response(self, utility: Str) -> Moment? {
+  claim every at: Moment {
+    (result is some(received) and received <= at) == @has_heard_from(utility, at)
+  }
+
+  var first: Moment? = none
+  for response in @responses {
+    if response.utility == utility { first = min(first else response.received, response.received) }
+  }
+
+  first
 }

@@ -47,3 +47,40 @@ test "every fault is given, once" {
     "no response from water",
   ]
 }
+
+test "a ticket becomes valid when the last utility first responds" {
+  expect answered_by([("gas", 17), ("water", 12), ("gas", 14), ("power", 19)]).valid_period()
+    == Period { from: second(14), until: second(20) }
+}
+
+test "a repeated response, or one that nobody asked for, changes nothing" {
+  ticket = answered_by([("gas", 17), ("gas", 14), ("power", 15)])
+  expect ticket.next_change(second(10)) == second(14)
+  expect ticket.next_change(second(14)) == second(20)
+  expect ticket.next_change(second(20)) is none
+}
+
+type Second = Int where 0 <= it <= 9
+type Utility = gas | water | power
+
+test "a ticket's valid period and its changes agree with its faults at each second" (
+  starts: Second,
+  expires: Second,
+  notified: List<Utility>,
+  responses: List<(Utility, Second)>,
+) {
+  ticket = Ticket {
+    ..answered_by(responses.map(((utility, at)) => (utility.name, Int(at)))),
+    starts: second(starts),
+    expires: second(expires),
+    notified: notified.map(utility => "{utility.name}"),
+  }
+
+  moments = List.filled_by(12, count => second(count - 1))
+  valid = ticket.valid_period()
+  for at in moments {
+    expect (valid.from <= at < valid.until) == ticket.faults(at).is_empty()
+    expect ticket.next_change(at)
+      == moments.filter(later => later > at and ticket.faults(later) != ticket.faults(at)).min()
+  }
+}
