@@ -1,12 +1,13 @@
 // Checks whether a planned trench lies wholly within valid utility locate tickets.
 //
 // Build an `Index` of the tickets once, and then ask it for the `uncovered` stretches of any trench
-// at any time.
+// at any time, or for the trench's `outlook` over the whole time that the work lasts.
 
 pub module
 
 import ./bounds { Bounds, surrounds }
 import ./outlines { Outline }
+import ./periods
 import ./pieces { Overlay, Piece, any_piece_holds, is_overlaid }
 import ./plane { Segment }
 import ./polygons
@@ -17,7 +18,7 @@ import ./tickets { names_its_utilities }
 import ./tree { Entry, Tree }
 import ./trenches { Place, comes_before }
 
-part terms, search, proofs/coverage
+part terms, search, windows, proofs/coverage
 
 pub type Coordinate = plane.Coordinate
 pub type Point = plane.Point
@@ -28,6 +29,7 @@ pub type Fault = tickets.Fault
 pub type Distance = trenches.Distance
 pub type Trench = trenches.Trench
 pub type TrenchError = trenches.TrenchError
+pub type Period = periods.Period
 
 // A part of a trench that no valid ticket covers. `from` is rounded down and `to` is rounded up.
 pub data Stretch { from: Distance, to: Distance, reason: Reason }
@@ -49,6 +51,22 @@ pub InvalidTicket is Shown {
   fn text(self) -> Text {
     faults = @faults.map(fault => fault.text()).join("; ")
     "ticket {@id} ({faults})"
+  }
+}
+
+// How a trench is covered through a window of time. It's wholly covered if there's no lapse.
+pub data Outlook {
+  lapses: List<Lapse>,  // These are in order of when they begin, and then of where.
+}
+
+// A stretch, and a longest unbroken part of the window through which `uncovered` gives it.
+pub data Lapse { stretch: Stretch, period: Period }
+
+pub data EmptyWindow { window: Period }
+
+pub EmptyWindow is Shown {
+  fn text(self) -> Text {
+    "a window's end must be later than its start, but this one is {@window}"
   }
 }
 
@@ -156,6 +174,13 @@ pub fn Index.uncovered(self, trench: Trench, at: Moment) -> List<Stretch> {
   prove every run in found { @is_bare(run, trench, at) }
 
   found.map(run => @stretch(run, trench, at))
+}
+
+// Checks the trench at every moment of a window, from its start until just before its end.
+pub fn Index.outlook(self, trench: Trench, window: Period) -> Outlook fails EmptyWindow {
+  if window.until <= window.from { fail EmptyWindow { window } }
+
+  Outlook { lapses: @lapses(@sections(trench, window), trench) }
 }
 
 // Any two indexes of the same tickets give the same answer. One whose tree is a single leaf, with

@@ -151,13 +151,18 @@ fn is_rounding(excess: Integer, trench: Trench) -> Bool {
   excess.sign() >= 0 and excess.compare(Integer.from_int(most)) < 0
 }
 
-fn expect_model_answer(take world: World) {
+// Drops the world's flat rings, and returns none if its trench has no length.
+fn make_real(edit world: World) -> (Index, Trench)? {
   world.tickets.retain(plain => Polygon.of(real_points(plain.ring)) is not none)
-  if world.path.all(spot => spot == world.path[0]) { return }
+  if world.path.all(spot => spot == world.path[0]) { return none }
 
   numbers = List.filled_by(world.tickets.size, number => number)
   index = Index.of(numbers.map(number => real_ticket(number, world.tickets[number])))
-  trench = Trench.through(real_points(world.path))
+  (index, Trench.through(real_points(world.path)))
+}
+
+fn expect_model_answer(take world: World) {
+  (index, trench) = make_real(edit world) else return
   stretches = index.uncovered(trench, now)
   expect stretches == scanning(index.tickets).uncovered(trench, now)
 

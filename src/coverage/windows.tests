@@ -1,0 +1,111 @@
+import random
+import ./shapes { points, polygon, rectangle }
+
+// Times here are microseconds from `now`, so that a test can try every moment.
+fn tick(count: Int) -> Moment { now + 1us * count }
+
+fn ticks(from: Int, until: Int) -> Period { Period { from: tick(from), until: tick(until) } }
+
+// Returns a ticket across the road, which is valid for this period.
+fn across(id: Str, west: Coordinate, east: Coordinate, period: Period) -> Ticket {
+  ticket = valid(id, rectangle((west, 0), (east, 2)))
+  Ticket { ..ticket, starts: period.from, expires: period.until }
+}
+
+fn along_road(take all: List<Ticket>, window: Period) -> Outlook {
+  Index.of(all).outlook(Trench.through(points([(0, 1), (9, 1)])), window)
+}
+
+test "a window whose end isn't later than its start is refused" {
+  window = ticks(5, each(5, 4))
+  expect along_road([], window) fails EmptyWindow { window }
+}
+
+test "a handover leaves a lapse only if it's late, even by a microsecond" {
+  first = across("A", 0, 9, ticks(0, 4))
+  expect along_road([across("B", 0, 9, ticks(4, 9)), first], ticks(0, 9)).lapses.is_empty()
+
+  late = along_road([across("B", 0, 9, ticks(5, 9)), first], ticks(0, 9))
+  expect late.lapses.map(lapse => lapse.period) == [ticks(4, 5)]
+}
+
+test "a change elsewhere on the trench doesn't split a lapse" {
+  reason = Reason.invalid_tickets([InvalidTicket { id: "A", faults: [:expired(tick(4))] }])
+  expect along_road([across("A", 0, 5, ticks(0, 4))], ticks(0, 9)).lapses == [
+    Lapse { stretch: bare(5, 9), period: ticks(0, 9) },
+    Lapse { stretch: Stretch { from: 0, to: 5, reason }, period: ticks(4, 9) },
+  ]
+}
+
+test "two slivers that round to the same distances are two lapses" {
+  top: Coordinate = 1_000_000_000
+  index = Index.of([
+    valid("west", polygon([(-9, 0), (0, 0), (0, top)])),
+    valid("middle", polygon([(0, 0), (0.000000001, top), (0.000000002, top)])),
+    valid("east", polygon([(9, 0), (0, 0), (0.000000003, top)])),
+  ])
+
+  trench = Trench.through(points([(-1, 0.000000001), (1, 0.000000001)]))
+  sliver = Lapse { stretch: bare(1, 1.000000001), period: ticks(0, 9) }
+  expect index.outlook(trench, ticks(0, 9)).lapses == [sliver, sliver]
+}
+
+// This is the slow model of a window, which checks the trench at each of its moments in turn.
+fn outlook_by_moments(index: Index, trench: Trench, from: Int, until: Int) -> Outlook {
+  var outlook = Outlook { lapses: [] }
+  for at in from..until {
+    for stretch in index.uncovered(trench, tick(at)) {
+      open = outlook.lapses.find_where(lapse => {
+        lapse.period.until == tick(at) and lapse.stretch == stretch
+      })
+
+      if open is some(position) {
+        outlook.lapses[position].period.until = tick(at + 1)
+      } else {
+        outlook.lapses.push(Lapse { stretch, period: ticks(at, at + 1) })
+      }
+    }
+  }
+
+  outlook
+}
+
+// Returns a crowded map whose times are a few ticks apart, so that ties are common. Some tickets
+// are widened into bands across the map, so that the whole trench is often covered.
+fn changing_map(edit rng: random.Rng) -> (Index, Trench)? {
+  var world = on_grid(rng.below(1 << 32), 1)
+  (index, trench) = try make_real(edit world)
+
+  var all = copy index.tickets
+  for edit ticket in all {
+    ticket.starts = tick(rng.between(-2, 10))
+    ticket.expires = ticket.starts + 1us * rng.between(-1, 8)
+    for edit response in ticket.responses { response.received = tick(rng.between(-8, 10)) }
+    if rng.chance(0.5) {
+      (seam, side) = (rng.below(3) * 3, if rng.chance(0.5) { -99 } else { 99 })
+      ticket.area = rectangle((Coordinate(seam), -99), (Coordinate(side), 99))
+    }
+  }
+
+  (Index.of(all), trench)
+}
+
+fn expect_model_outlook(seed: Int) -> Outlook? {
+  var rng = random.new(seed)
+  (index, trench) = try changing_map(edit rng)
+  from = rng.between(-3, 10)
+  until = from + rng.between(1, 10)
+  outlook = index.outlook(trench, ticks(from, until))
+  expect outlook == outlook_by_moments(index, trench, from, until)
+  outlook
+}
+
+test "a window's outlook is what checking each of its moments gives" (seed: u32) {
+  _ = expect_model_outlook(seed)
+}
+
+test "so it is on a fixed five hundred maps, which have every kind of outlook" {
+  all = List.filled_by(500, seed => seed).filter_map(seed => expect_model_outlook(seed))
+  expect all.count(outlook => outlook.lapses.is_empty()) >= 10
+  expect all.count(outlook => outlook.lapses.size > 10) >= 10
+}
