@@ -56,11 +56,17 @@ pub InvalidTicket is Shown {
 
 // How a trench is covered through a window of time. It's wholly covered if there's no lapse.
 pub data Outlook {
-  lapses: List<Lapse>,  // These are in order of when they begin, and then of where.
+  lapses: List<Lapse>,        // These are in order of when they begin, and then of where.
+  all_covered: List<Period>,  // These are the longest parts of the window with no lapse, in order.
+  renewal: Renewal?,          // This is none if there's a lapse at the window's last moment.
 }
 
 // A stretch, and a longest unbroken part of the window through which `uncovered` gives it.
 pub data Lapse { stretch: Stretch, period: Period }
+
+// `by` is the first moment, at or after the window's end, at which any of the trench is uncovered.
+// The ids are those of the tickets that covered that part until then, in the order given.
+pub data Renewal { by: Moment, ids: List<Text> }
 
 pub data EmptyWindow { window: Period }
 
@@ -180,7 +186,11 @@ pub fn Index.uncovered(self, trench: Trench, at: Moment) -> List<Stretch> {
 pub fn Index.outlook(self, trench: Trench, window: Period) -> Outlook fails EmptyWindow {
   if window.until <= window.from { fail EmptyWindow { window } }
 
-  Outlook { lapses: @lapses(@sections(trench, window), trench) }
+  sections = @sections(trench, window)
+  lapses = @lapses(sections, trench)
+  all_covered = periods.gaps_between(lapses.map(lapse => lapse.period), window)
+  ends_covered = lapses.all(lapse => lapse.period.until < window.until)
+  Outlook { lapses, all_covered, renewal: if ends_covered { @renewal(sections) } else { none } }
 }
 
 // Any two indexes of the same tickets give the same answer. One whose tree is a single leaf, with

@@ -12,6 +12,7 @@ const end_of_time = Moment.checked_from_micros(1 << 59) else panic("this is the 
 data Section {
   run: Run,
   gaps: List<Period>,  // These are the parts of the window in which none of its tickets is valid.
+  next_gap: Moment,    // This is the first such moment at or after the window's end.
 }
 
 // Returns all of the trench's sections, in order.
@@ -24,7 +25,8 @@ fn Index.sections(self, trench: Trench, window: Period) -> List<Section> {
       valid.push(known.get_or_insert_by(number, () => @tickets[number].valid_period()))
     }
 
-    sections.push(Section { run, gaps: periods.gaps_between(valid, window) })
+    gaps = periods.gaps_between(valid, window)
+    sections.push(Section { run, gaps, next_gap: periods.next_gap(valid, window.until) })
   }
 
   sections
@@ -55,4 +57,16 @@ fn Index.lapses_in(self, gap: Period, run: Run, trench: Trench) -> List<Lapse> {
   }
 
   lapses
+}
+
+fn Index.renewal(self, sections: [Section]) -> Renewal {
+  by = sections.map(section => section.next_gap).min() else panic("a trench has a section")
+
+  var over = Set<Int>()
+  for section in sections {
+    if section.next_gap == by { over.extend(section.run.numbers) }
+  }
+
+  expiring = over.keys().filter(number => @tickets[number].faults(by - 1us).is_empty()).sorted()
+  Renewal { by, ids: expiring.map(number => @tickets[number].id) }
 }

@@ -50,11 +50,35 @@ test "two slivers that round to the same distances are two lapses" {
   expect index.outlook(trench, ticks(0, 9)).lapses == [sliver, sliver]
 }
 
+test "renewal waits for tickets that take over after the window, and names the last of them" {
+  all = [
+    across("A", 0, 9, ticks(0, 4)),
+    across("B", 0, 9, ticks(4, 7)),
+    across("C", 0, 9, ticks(8, 9)),
+  ]
+  expect along_road(all, ticks(1, 3)) == Outlook {
+    lapses: [],
+    all_covered: [ticks(1, 3)],
+    renewal: Renewal { by: tick(7), ids: ["B"] },
+  }
+}
+
+test "a window may hold all of time" {
+  always = Period { from: Moment.epoch() - (end_of_time - Moment.epoch()), until: end_of_time }
+  responses = [Response { utility: "gas", received: always.from }]
+  expect along_road([Ticket { ..across("A", 0, 9, always), responses }], always) == Outlook {
+    lapses: [],
+    all_covered: [always],
+    renewal: Renewal { by: end_of_time, ids: ["A"] },
+  }
+}
+
 // This is the slow model of a window, which checks the trench at each of its moments in turn.
 fn outlook_by_moments(index: Index, trench: Trench, from: Int, until: Int) -> Outlook {
-  var outlook = Outlook { lapses: [] }
+  var outlook = Outlook { lapses: [], all_covered: [], renewal: none }
   for at in from..until {
-    for stretch in index.uncovered(trench, tick(at)) {
+    stretches = index.uncovered(trench, tick(at))
+    for stretch in stretches {
       open = outlook.lapses.find_where(lapse => {
         lapse.period.until == tick(at) and lapse.stretch == stretch
       })
@@ -65,9 +89,33 @@ fn outlook_by_moments(index: Index, trench: Trench, from: Int, until: Int) -> Ou
         outlook.lapses.push(Lapse { stretch, period: ticks(at, at + 1) })
       }
     }
+
+    if not stretches.is_empty() { continue }
+
+    if edit outlook.all_covered.last() is some(last) and last.until == tick(at) {
+      last.until = tick(at + 1)
+    } else {
+      outlook.all_covered.push(ticks(at, at + 1))
+    }
+
+    if at == until - 1 { outlook.renewal = renewal_by_moments(index, trench, until) }
   }
 
   outlook
+}
+
+fn renewal_by_moments(index: Index, trench: Trench, until: Int) -> Renewal {
+  var at = until
+  while index.uncovered(trench, tick(at)).is_empty() { at += 1 }
+
+  stretches = index.uncovered(trench, tick(at))
+  expiring = index.tickets.filter(ticket => {
+    ticket.faults(tick(at - 1)).is_empty() and stretches.any(stretch => {
+      stretch.reason is :invalid_tickets(named) and named.any(other => other.id == ticket.id)
+    })
+  })
+
+  Renewal { by: tick(at), ids: expiring.map(ticket => ticket.id) }
 }
 
 // Returns a crowded map whose times are a few ticks apart, so that ties are common. Some tickets
@@ -104,8 +152,10 @@ test "a window's outlook is what checking each of its moments gives" (seed: u32)
   _ = expect_model_outlook(seed)
 }
 
-test "so it is on a fixed five hundred maps, which have every kind of outlook" {
-  all = List.filled_by(500, seed => seed).filter_map(seed => expect_model_outlook(seed))
+test "so it is on a fixed two thousand maps, which have every kind of outlook" {
+  all = List.filled_by(2000, seed => seed).filter_map(seed => expect_model_outlook(seed))
   expect all.count(outlook => outlook.lapses.is_empty()) >= 10
   expect all.count(outlook => outlook.lapses.size > 10) >= 10
+  expect all.count(outlook => outlook.all_covered.size > 1) >= 10
+  expect all.count(outlook => outlook.renewal is some(renewal) and renewal.ids.size > 1) >= 10
 }
