@@ -1,4 +1,4 @@
-// digcheck TICKETS TRENCH [--at TIME]
+// digcheck TICKETS TRENCH [--at TIME] [--until TIME]
 import cli
 import io
 import system
@@ -10,12 +10,15 @@ import ./report
 // Lists the stretches of a trench that no valid locate ticket covers. Exits with 0 if there are
 // none, and with 1 if there are some.
 data Options {
-  tickets: cli.File,    // a JSON list of tickets
-  trench: cli.File,     // a JSON list of [x, y] points
-  at: time.Timestamp?,  // when the digging is, as in 2027-01-06T08:00:00-05:00 (default: now)
+  tickets: cli.File,       // a JSON list of tickets
+  trench: cli.File,        // a JSON list of [x, y] points
+  at: time.Timestamp?,     // when the digging is, as in 2027-01-06T08:00:00-05:00 (default: now)
+  until: time.Timestamp?,  // check every moment from --at until just before this time
 }
 
-Options is cli.Cli { tickets as "TICKETS", trench as "TRENCH", at as "--at TIME" }
+Options is cli.Cli {
+  tickets as "TICKETS", trench as "TRENCH", at as "--at TIME", until as "--until TIME"
+}
 
 table Outcome | exit_code: u8 {
   covered     | 0
@@ -43,29 +46,49 @@ spec fn was_read(file: cli.File, source: [u8]) -> Bool {
   any read(named) returned contents { identical(named, file) and contents == source }
 }
 
+spec fn are_from_named_files(
+  options: Options,
+  index: coverage.Index,
+  trench: coverage.Trench,
+) -> Bool {
+  last files.parse_tickets(tickets_source) returned parsed_index
+    and last files.parse_trench(trench_source) returned parsed_trench
+    and identical(index, parsed_index)
+    and identical(trench, parsed_trench)
+    and was_read(options.tickets, tickets_source)
+    and was_read(options.trench, trench_source)
+}
+
+spec fn is_time_asked_for(options: Options, at: Moment) -> Bool {
+  if options.at is some(asked) {
+    at == asked.moment()
+  } else {
+    last Clock.now returned now and at == now
+  }
+}
+
 fn run(options: Options) -> Outcome {
   // Scripts go by the exit code, so it has to be the library's verdict.
-  claim if succeeds {
+  claim if succeeds and options.until is none {
     last coverage.Index.uncovered returned stretches
       and result.exit_code == if stretches.is_empty() { 0 } else { 1 }
   }
 
-  // The library is asked about the files that were named, at the time asked for, or else now.
-  claim before coverage.Index.uncovered(index, trench, _) {
-    last files.parse_tickets(tickets_source) returned parsed_index
-      and last files.parse_trench(trench_source) returned parsed_trench
-      and identical(index, parsed_index)
-      and identical(trench, parsed_trench)
-      and was_read(options.tickets, tickets_source)
-      and was_read(options.trench, trench_source)
+  claim if succeeds and options.until is not none {
+    last coverage.Index.outlook returned outlook
+      and result.exit_code == if outlook.lapses.is_empty() { 0 } else { 1 }
   }
 
-  claim before coverage.Index.uncovered(_, _, at) {
-    if options.at is some(asked) {
-      at == asked.moment()
-    } else {
-      last Clock.now returned now and at == now
-    }
+  // The library is asked about the files that were named, at the time asked for, or else now.
+  claim before coverage.Index.uncovered(index, trench, at) {
+    are_from_named_files(options, index, trench) and is_time_asked_for(options, at)
+  }
+
+  claim before coverage.Index.outlook(index, trench, window) {
+    are_from_named_files(options, index, trench)
+      and is_time_asked_for(options, window.from)
+      and options.until is some(asked)
+      and window.until == asked.moment()
   }
 
   (tickets_json, trench_json) = (read(options.tickets), read(options.trench))
@@ -73,12 +96,20 @@ fn run(options: Options) -> Outcome {
   trench = files.parse_trench(trench_json) catch e { fail bad_input("{options.trench}: {e}") }
   at = options.at?.moment() else Clock.now()
 
-  stretches = index.uncovered(trench, at)
-  io.with_stdout(print => print(report.text(stretches, trench.length(), at))) catch e {
+  (is_covered, answer) = if options.until is some(until) {
+    window = coverage.Period { from: at, until: until.moment() }
+    outlook = index.outlook(trench, window) catch e { fail bad_input("--until: {e}") }
+    (outlook.lapses.is_empty(), report.window_text(outlook, trench.length(), window))
+  } else {
+    stretches = index.uncovered(trench, at)
+    (stretches.is_empty(), report.text(stretches, trench.length(), at))
+  }
+
+  io.with_stdout(print => print(answer)) catch e {
     fail Failure { outcome: :lost_output, message: "the output is incomplete: {e}" }
   }
 
-  if stretches.is_empty() { :covered } else { :not_covered }
+  if is_covered { :covered } else { :not_covered }
 }
 
 fn main() -> u8 {
