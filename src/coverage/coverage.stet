@@ -7,7 +7,7 @@ pub module
 
 import ./bounds { Bounds, surrounds }
 import ./outlines { Outline }
-import ./periods
+import ./periods { any_period_holds }
 import ./pieces { Overlay, Piece, any_piece_holds, is_overlaid }
 import ./plane { Segment }
 import ./polygons
@@ -18,7 +18,7 @@ import ./tickets { names_its_utilities }
 import ./tree { Entry, Tree }
 import ./trenches { Place, comes_before }
 
-part terms, search, windows, proofs/coverage
+part terms, search, windows, proofs/coverage, proofs/windows
 
 pub type Coordinate = plane.Coordinate
 pub type Point = plane.Point
@@ -184,13 +184,97 @@ pub fn Index.uncovered(self, trench: Trench, at: Moment) -> List<Stretch> {
 
 // Checks the trench at every moment of a window, from its start until just before its end.
 pub fn Index.outlook(self, trench: Trench, window: Period) -> Outlook fails EmptyWindow {
+  claim fails == (window.until <= window.from)
+
+  // Neither the verdict, a covered period nor a renewal passes over a moment with anything
+  // uncovered.
+  claim if succeeds {
+    every at: Moment {
+      if (result.lapses.is_empty() and window.holds(at))
+          or any_period_holds(result.all_covered, at)
+          or (result.renewal is some(renewal) and window.until <= at < renewal.by) {
+        @covers_all(trench.legs, at)
+      }
+    }
+  }
+
+  // There's no lapse while every place has a valid ticket, whichever ticket that is at each moment.
+  claim if succeeds {
+    every lapse in result.lapses {
+      every at: Moment {
+        if lapse.period.holds(at) { not @clears_all(trench, at) }
+      }
+    }
+  }
+
+  // The lapses are just those of the trench's sections, and each is as long as it can be.
+  claim if succeeds {
+    any all: List<Run> {
+      @leaves(all, trench, end_of_time) and @are_lapses_of(result.lapses, all, trench, window)
+    }
+  }
+
+  claim if succeeds {
+    result.lapses.sorted((a, b) => a.period.from < b.period.from)
+  }
+
+  // No covered moment is left out, and no covered period is split.
+  claim if succeeds {
+    periods.are_apart(result.all_covered) and every at: Moment {
+      any_period_holds(result.all_covered, at) == (window.holds(at) and @clears_all(trench, at))
+    }
+  }
+
+  // A renewal is given just if the window ends covered, and is no sooner than it has to be.
+  claim if succeeds {
+    (result.renewal is not none) == @clears_all(trench, window.until - 1us)
+  }
+
+  claim if succeeds and result.renewal is some(renewal) {
+    window.until <= renewal.by and not @clears_all(trench, renewal.by)
+  }
+
   if window.until <= window.from { fail EmptyWindow { window } }
 
   sections = @sections(trench, window)
-  lapses = @lapses(sections, trench)
+  prove every at: Moment {
+    @clears_all(trench, at)
+      == every section in sections { not @are_invalid(section.run.numbers, at) }
+  } by {
+    sections_decide_cover(self, runs_of(sections), trench, at)
+  }
+
+  prove every at: Moment {
+    if @clears_all(trench, at) { @covers_all(trench.legs, at) }
+  } by {
+    clear_is_covered(self, trench, at)
+  }
+
+  lapses = @lapses(sections, trench, proof_only(window))
+  prove every at: Moment {
+    (any lapse in lapses { lapse.period.holds(at) })
+      == (window.holds(at) and not @clears_all(trench, at))
+  } by {
+    lapses_decide_cover(self, lapses, runs_of(sections), trench, window, at)
+  }
+
   all_covered = periods.gaps_between(lapses.map(lapse => lapse.period), window)
   ends_covered = lapses.all(lapse => lapse.period.until < window.until)
   Outlook { lapses, all_covered, renewal: if ends_covered { @renewal(sections) } else { none } }
+}
+
+// At each moment of a window, the lapses that hold have just the stretches that a check then gives.
+pub proof fn lapses_match_each_moment(index: Index, trench: Trench, window: Period, at: Moment) {
+  require window.from <= at < window.until
+  claim if index.outlook(trench, window) returns outlook {
+    if index.uncovered(trench, at) returns stretches { hold_just(outlook.lapses, stretches, at) }
+  }
+
+  if index.outlook(trench, window) returns outlook {
+    if index.uncovered(trench, at) returns stretches {
+      lapses_agree(index, outlook.lapses, stretches, trench, window, at)
+    }
+  }
 }
 
 // Any two indexes of the same tickets give the same answer. One whose tree is a single leaf, with

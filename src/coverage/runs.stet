@@ -77,6 +77,25 @@ pub proof fn are_unique(first: [Run], second: [Run]) {
   }
 }
 
+// Leaving some runs out doesn't let any of the others be joined.
+pub proof fn stay_in_order(runs: [Run], keep: fn(Run) -> Bool) {
+  require are_in_order(runs)
+  claim are_in_order(runs.filter(keep))
+
+  prove every j in 0..runs.size {
+    every i in 0..j { not comes_before(runs[j].from, runs[i].to) }
+  }
+
+  prove every j in 0..runs.size {
+    every i in 0..j {
+      not comes_before(runs[j].from, runs[i].to)
+        and not (runs[i].reaches(runs[j].from) and runs[i].numbers == runs[j].numbers)
+    }
+  } by {
+    prove runs[i + 1].has_length() and not comes_before(runs[i + 1].from, runs[i].to)
+  }
+}
+
 // Adds a piece of this leg, which has to come after all of the runs.
 pub fn append(edit runs: List<Run>, leg: Int, take piece: Piece) {
   spec added = old piece

@@ -1,4 +1,4 @@
-// The terms that the claims of `Index.uncovered` are stated in.
+// The terms that the claims of `Index.uncovered` and `Index.outlook` are stated in.
 part of coverage
 
 // The ground at this position is inside some valid ticket.
@@ -96,4 +96,70 @@ spec fn Index.names(self, reason: Reason, numbers: [Int], at: Moment) -> Bool {
       and named[i].id == @tickets[number].id
       and tickets.lists_faults(named[i].faults, @tickets[number], at)
   }
+}
+
+// Every place on the trench has some valid ticket over it.
+spec fn Index.clears_all(self, trench: Trench, at: Moment) -> Bool {
+  every place: Place {
+    if trench.has(place) { @clears(trench.legs[place.leg].segment, place.position, at) }
+  }
+}
+
+spec fn Index.are_invalid(self, numbers: [Int], at: Moment) -> Bool {
+  every number in numbers {
+    0 <= number < @tickets.size and not tickets.is_valid(@tickets[number], at)
+  }
+}
+
+// The run is uncovered at this moment, and this is its stretch.
+spec fn Index.gives(self, stretch: Stretch, run: Run, trench: Trench, at: Moment) -> Bool {
+  @are_invalid(run.numbers, at) and @describes(stretch, run, trench, at)
+}
+
+// The run gives the lapse's stretch all through its period, which couldn't be longer at either end.
+spec fn Index.is_lapse_of(self, lapse: Lapse, run: Run, trench: Trench, window: Period) -> Bool {
+  (from, until) = (lapse.period.from, lapse.period.until)
+  window.from <= from < until <= window.until
+    and (from == window.from or not @gives(lapse.stretch, run, trench, from - 1us))
+    and (until == window.until or not @gives(lapse.stretch, run, trench, until))
+    and every at: Moment {
+      if lapse.period.holds(at) { @gives(lapse.stretch, run, trench, at) }
+    }
+}
+
+// Some lapse has the run's stretch at this moment.
+spec fn Index.has_lapse(self, lapses: [Lapse], run: Run, trench: Trench, at: Moment) -> Bool {
+  any lapse in lapses {
+    lapse.period.holds(at) and @gives(lapse.stretch, run, trench, at)
+  }
+}
+
+// Each lapse is of one of the runs, and each run has one whenever it's uncovered in the window.
+spec fn Index.are_lapses_of(
+  self,
+  lapses: [Lapse],
+  all: [Run],
+  trench: Trench,
+  window: Period,
+) -> Bool {
+  (every lapse in lapses {
+    any run in all { @is_lapse_of(lapse, run, trench, window) }
+  })
+    and every run in all {
+      every at: Moment {
+        if window.holds(at) and @are_invalid(run.numbers, at) {
+          @has_lapse(lapses, run, trench, at)
+        }
+      }
+    }
+}
+
+// The lapses that hold at this moment have all of these stretches, and no others.
+spec fn hold_just(lapses: [Lapse], stretches: [Stretch], at: Moment) -> Bool {
+  (every lapse in lapses {
+    if lapse.period.holds(at) { stretches.has(lapse.stretch) }
+  })
+    and every stretch in stretches {
+      any lapse in lapses { lapse.period.holds(at) and lapse.stretch == stretch }
+    }
 }

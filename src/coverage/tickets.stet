@@ -140,12 +140,45 @@ internal fn Ticket.valid_period(self) -> Period {
   Period { from, until: @expires }
 }
 
+pub spec fn has_same_faults(ticket: Ticket, first: Moment, second: Moment) -> Bool {
+  every fault: Fault {
+    has_fault(ticket, fault, first) == has_fault(ticket, fault, second)
+  }
+}
+
 // Returns the first moment after this one at which the ticket's faults are different, if any.
 internal fn Ticket.next_change(self, after: Moment) -> Moment? {
+  claim if result is some(change) { after < change and not has_same_faults(self, after, change) }
+  claim every at: Moment {
+    if after <= at and not (result is some(change) and change <= at) {
+      has_same_faults(self, after, at)
+    }
+  }
+
   var changes: List<Moment> = [@starts, @expires]
   changes += @notified.filter_map(utility => @first_response(utility))
   changes.retain(change => after < change)
+  proof faults_change(self, after)
   changes.min()
+}
+
+// A start and a first response each end a fault, and an expiry begins one.
+proof fn faults_change(ticket: Ticket, after: Moment) {
+  claim if after < ticket.starts { not has_same_faults(ticket, after, ticket.starts) }
+  claim if after < ticket.expires { not has_same_faults(ticket, after, ticket.expires) }
+  claim every utility in ticket.notified {
+    every at: Moment {
+      if ticket.has_heard_from(utility, after) != ticket.has_heard_from(utility, at) {
+        not has_same_faults(ticket, after, at)
+      }
+    }
+  } by {
+    prove has_fault(ticket, :no_response(utility), after)
+      != has_fault(ticket, :no_response(utility), at)
+  }
+
+  prove not has_fault(ticket, :not_started(ticket.starts), ticket.starts)
+  prove has_fault(ticket, :expired(ticket.expires), ticket.expires)
 }
 
 fn Ticket.first_response(self, utility: Str) -> Moment? {

@@ -17,11 +17,27 @@ data Section {
 
 // Returns all of the trench's sections, in order.
 fn Index.sections(self, trench: Trench, window: Period) -> List<Section> {
+  claim @leaves(runs_of(result), trench, end_of_time)
+  claim every section in result { @has_times_of(section, window) }
+
+  all = @uncovered_runs(trench, end_of_time)
+
   // A long ticket lies over many sections, so its period is only worked out once.
   var known = Map<Int, Period>(), sections = List<Section>()
-  for run in take @uncovered_runs(trench, end_of_time) {
+  spec found = all
+  for done, run in take all {
+    invariant runs_of(sections) == found[..done]
+    invariant every section in sections { @has_times_of(section, window) }
+    invariant @are_valid_periods(known)
+
+    prove every number in run.numbers { 0 <= number < @tickets.size }
     var valid = List<Period>()
-    for number in run.numbers {
+    for count, number in run.numbers {
+      invariant @are_valid_periods(known)
+      invariant every at: Moment {
+        any_period_holds(valid, at) == not @are_invalid(run.numbers[..count], at)
+      }
+
       valid.push(known.get_or_insert_by(number, () => @tickets[number].valid_period()))
     }
 
@@ -32,10 +48,22 @@ fn Index.sections(self, trench: Trench, window: Period) -> List<Section> {
   sections
 }
 
-fn Index.lapses(self, sections: [Section], trench: Trench) -> List<Lapse> {
+fn Index.lapses(
+  self,
+  sections: [Section],
+  trench: Trench,
+  window: ProofOnly<Period>,
+) -> List<Lapse> {
+  proved require @leaves(runs_of(sections), trench, end_of_time)
+  proved require every section in sections { @has_times_of(section, window) }
+  claim @are_lapses_of(result, runs_of(sections), trench, window)
+  claim result.sorted((a, b) => a.period.from < b.period.from)
+
   var lapses = List<Lapse>()
-  for section in sections {
-    for gap in section.gaps { lapses += @lapses_in(gap, section.run, trench) }
+  for done, section in sections {
+    invariant @are_lapses_of(lapses, runs_of(sections)[..done], trench, window)
+
+    lapses += @lapses_of(section, trench, window)
   }
 
   // The sort is stable, so those that begin together stay in order along the trench.
@@ -43,23 +71,102 @@ fn Index.lapses(self, sections: [Section], trench: Trench) -> List<Lapse> {
   lapses
 }
 
-// Cuts a gap in a run's cover wherever its reason changes.
-fn Index.lapses_in(self, gap: Period, run: Run, trench: Trench) -> List<Lapse> {
-  var lapses = List<Lapse>(), from = gap.from
-  while from < gap.until {
-    var until = gap.until
-    for number in run.numbers {
-      if @tickets[number].next_change(from) is some(change) { until = min(until, change) }
+fn Index.lapses_of(
+  self,
+  section: Section,
+  trench: Trench,
+  window: ProofOnly<Period>,
+) -> List<Lapse> {
+  proved require section.run.has_length(),
+    @are_labeled([section.run], trench),
+    @has_times_of(section, window)
+  claim @are_lapses_of(result, [section.run], trench, window)
+
+  var lapses = List<Lapse>()
+  for done, gap in section.gaps {
+    invariant every lapse in lapses { @is_lapse_of(lapse, section.run, trench, window) }
+    invariant every at: Moment {
+      if any_period_holds(section.gaps[..done], at) { @has_lapse(lapses, section.run, trench, at) }
     }
 
-    lapses.push(Lapse { stretch: @stretch(run, trench, from), period: Period { from, until } })
+    prove any_period_holds(section.gaps, gap.from)
+      and any_period_holds(section.gaps, gap.until - 1us)
+    prove not any_period_holds(section.gaps, gap.until)
+    prove gap.from == window.from or not any_period_holds(section.gaps, gap.from - 1us)
+    lapses += @lapses_in(gap, section.run, trench)
+  }
+
+  lapses
+}
+
+// Cuts a gap in a run's cover wherever its reason changes.
+fn Index.lapses_in(self, gap: Period, run: Run, trench: Trench) -> List<Lapse> {
+  proved require run.has_length(), @are_labeled([run], trench)
+  proved require every at: Moment {
+    if gap.holds(at) { @are_invalid(run.numbers, at) }
+  }
+
+  claim every lapse in result { @is_lapse_of(lapse, run, trench, gap) }
+  claim every at: Moment {
+    if gap.holds(at) { @has_lapse(result, run, trench, at) }
+  }
+
+  var lapses = List<Lapse>(), from = gap.from
+  while from < gap.until {
+    invariant gap.from <= from
+    invariant if gap.from < from < gap.until {
+      not @have_same_faults(run.numbers, from - 1us, from)
+    }
+
+    invariant every lapse in lapses { @is_lapse_of(lapse, run, trench, gap) }
+    invariant every at: Moment {
+      if gap.from <= at < from { @has_lapse(lapses, run, trench, at) }
+    }
+
+    prove gap.holds(from)
+    until = @next_change(run.numbers, from, gap.until)
+    stretch = @stretch(run, trench, from)
+    prove every at: Moment {
+      @names(stretch.reason, run.numbers, at) == @have_same_faults(run.numbers, from, at)
+    } by {
+      reason_lasts_with_its_faults(self, stretch.reason, run.numbers, from, at)
+    }
+
+    prove @is_lapse_of(Lapse { stretch, period: Period { from, until } }, run, trench, gap)
+    prove @have_same_faults(run.numbers, from, until - 1us)
+    lapses.push(Lapse { stretch, period: Period { from, until } })
     from = until
   }
 
   lapses
 }
 
+// Returns when the faults of any of these tickets next change, or the limit if that comes first.
+fn Index.next_change(self, numbers: [Int], after: Moment, limit: Moment) -> Moment {
+  proved require after < limit, every number in numbers { 0 <= number < @tickets.size }
+  claim after < result <= limit, result == limit or not @have_same_faults(numbers, after, result)
+  claim every at: Moment {
+    if after <= at < result { @have_same_faults(numbers, after, at) }
+  }
+
+  var first = limit
+  for done, number in numbers {
+    invariant after < first <= limit
+    invariant first == limit or not @have_same_faults(numbers, after, first)
+    invariant every at: Moment {
+      if after <= at < first { @have_same_faults(numbers[..done], after, at) }
+    }
+
+    if @tickets[number].next_change(after) is some(change) { first = min(first, change) }
+  }
+
+  first
+}
+
 fn Index.renewal(self, sections: [Section]) -> Renewal {
+  claim any section in sections { section.next_gap == result.by }
+  claim every section in sections { result.by <= section.next_gap }
+
   by = sections.map(section => section.next_gap).min() else panic("a trench has a section")
 
   var over = Set<Int>()
