@@ -234,6 +234,14 @@ pub fn Index.outlook(self, trench: Trench, window: Period) -> Outlook fails Empt
     window.until <= renewal.by and not @clears_all(trench, renewal.by)
   }
 
+  // It names just the tickets that run out then.
+  claim if succeeds and result.renewal is some(renewal) {
+    any numbers: List<Int> {
+      @has_ids_of(renewal, numbers)
+        and every number: Int { numbers.has(number) == @runs_out(number, trench, renewal.by) }
+    }
+  }
+
   if window.until <= window.from { fail EmptyWindow { window } }
 
   sections = @sections(trench, window)
@@ -260,7 +268,15 @@ pub fn Index.outlook(self, trench: Trench, window: Period) -> Outlook fails Empt
 
   all_covered = periods.gaps_between(lapses.map(lapse => lapse.period), window)
   ends_covered = lapses.all(lapse => lapse.period.until < window.until)
-  Outlook { lapses, all_covered, renewal: if ends_covered { @renewal(sections) } else { none } }
+  Outlook {
+    lapses,
+    all_covered,
+    renewal: if ends_covered {
+      @renewal(sections, proof_only(trench), proof_only(window))
+    } else {
+      none
+    },
+  }
 }
 
 // At each moment of a window, the lapses that hold have just the stretches that a check then gives.

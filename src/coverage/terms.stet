@@ -163,3 +163,22 @@ spec fn hold_just(lapses: [Lapse], stretches: [Stretch], at: Moment) -> Bool {
       any lapse in lapses { lapse.period.holds(at) and lapse.stretch == stretch }
     }
 }
+
+// The ticket with this number was valid just before this moment, and lies over a place that's
+// uncovered at it.
+spec fn Index.runs_out(self, number: Int, trench: Trench, at: Moment) -> Bool {
+  0 <= number < @tickets.size
+    and tickets.is_valid(@tickets[number], at - 1us)
+    and any place: Place {
+      trench.has(place)
+        and not @clears(trench.legs[place.leg].segment, place.position, at)
+        and lies_over(@tickets[number].area.corners, trench.legs[place.leg].segment, place.position)
+    }
+}
+
+// The renewal has the ids of the tickets with these numbers, once each and in the order given.
+spec fn Index.has_ids_of(self, renewal: Renewal, numbers: [Int]) -> Bool {
+  pieces.is_rising(numbers) and renewal.ids.size == numbers.size and every i, number in numbers {
+    0 <= number < @tickets.size and renewal.ids[i] == @tickets[number].id
+  }
+}

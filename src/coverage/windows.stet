@@ -163,17 +163,52 @@ fn Index.next_change(self, numbers: [Int], after: Moment, limit: Moment) -> Mome
   first
 }
 
-fn Index.renewal(self, sections: [Section]) -> Renewal {
+fn Index.renewal(
+  self,
+  sections: [Section],
+  trench: ProofOnly<Trench>,
+  window: ProofOnly<Period>,
+) -> Renewal {
+  proved require @leaves(runs_of(sections), trench, end_of_time)
+  proved require every section in sections { @has_times_of(section, window) }
   claim any section in sections { section.next_gap == result.by }
   claim every section in sections { result.by <= section.next_gap }
-
-  by = sections.map(section => section.next_gap).min() else panic("a trench has a section")
-
-  var over = Set<Int>()
-  for section in sections {
-    if section.next_gap == by { over.extend(section.run.numbers) }
+  claim any numbers: List<Int> {
+    @has_ids_of(result, numbers)
+      and every number: Int { numbers.has(number) == @runs_out(number, trench, result.by) }
   }
 
-  expiring = over.keys().filter(number => @tickets[number].faults(by - 1us).is_empty()).sorted()
-  Renewal { by, ids: expiring.map(number => @tickets[number].id) }
+  by = sections.map(section => section.next_gap).min() else panic("a trench has a section")
+  numbers = @expiring(sections, by)
+  prove every section in sections {
+    (section.next_gap == by) == @are_invalid(section.run.numbers, by)
+  }
+
+  prove every number: Int { numbers.has(number) == @runs_out(number, trench, by) } by {
+    sections_decide_renewal(self, runs_of(sections), number, trench, by)
+  }
+
+  renewal = Renewal { by, ids: numbers.map(number => @tickets[number].id) }
+  prove @has_ids_of(renewal, numbers)
+  renewal
+}
+
+// Returns the numbers of the tickets that were valid until a gap opens at this moment, in order.
+fn Index.expiring(self, sections: [Section], at: Moment) -> List<Int> {
+  claim @are_expiring(result, sections, at)
+
+  var numbers = List<Int>()
+  for done, section in sections {
+    invariant every number: Int {
+      numbers.has(number) == is_over_gap(number, sections[..done], at)
+    }
+
+    if section.next_gap == at { numbers += section.run.numbers }
+  }
+
+  numbers.sort()
+  numbers.dedup()
+  prove pieces.is_rising(numbers)
+  prove every number: Int { numbers.has(number) == is_over_gap(number, sections, at) }
+  numbers.filter(number => @tickets[number].faults(at - 1us).is_empty())
 }

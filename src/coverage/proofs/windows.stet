@@ -30,6 +30,19 @@ spec fn Index.have_same_faults(self, numbers: [Int], first: Moment, second: Mome
   }
 }
 
+spec fn is_over_gap(number: Int, sections: [Section], at: Moment) -> Bool {
+  any section in sections { section.next_gap == at and section.run.numbers.has(number) }
+}
+
+spec fn Index.are_expiring(self, numbers: [Int], sections: [Section], at: Moment) -> Bool {
+  pieces.is_rising(numbers) and every number: Int {
+    numbers.has(number)
+      == (is_over_gap(number, sections, at)
+        and 0 <= number < @tickets.size
+        and tickets.is_valid(@tickets[number], at - 1us))
+  }
+}
+
 proof fn clear_is_covered(index: Index, trench: Trench, at: Moment) {
   claim if index.clears_all(trench, at) { index.covers_all(trench.legs, at) }
 
@@ -166,4 +179,22 @@ proof fn lapses_agree(
 
     prove every run in bare { index.has_lapse(lapses, run, trench, at) }
   }
+}
+
+proof fn sections_decide_renewal(
+  index: Index,
+  all: [Run],
+  number: Int,
+  trench: Trench,
+  at: Moment,
+) {
+  require index.leaves(all, trench, end_of_time)
+  claim index.runs_out(number, trench, at) == any run in all {
+    index.are_invalid(run.numbers, at)
+      and run.numbers.has(number)
+      and tickets.is_valid(index.tickets[number], at - 1us)
+  }
+
+  sections_decide_cover(index, all, trench, at)
+  prove every run in all { run.holds(run.from) }
 }
