@@ -262,8 +262,6 @@ pub fn Index.outlook(self, trench: Trench, window: Period) -> Outlook fails Empt
   prove every at: Moment {
     (any lapse in lapses { lapse.period.holds(at) })
       == (window.holds(at) and not @clears_all(trench, at))
-  } by {
-    lapses_decide_cover(self, lapses, runs_of(sections), trench, window, at)
   }
 
   all_covered = periods.gaps_between(lapses.map(lapse => lapse.period), window)

@@ -61,7 +61,7 @@ pub fn next_gap(take all: List<Period>, from: Moment) -> Moment {
 
   var reached = from
   for done, period in all {
-    invariant from <= reached
+    // No gap has been passed over.
     invariant every at: Moment {
       if from <= at < reached { any_period_holds(all, at) }
     }

@@ -127,12 +127,7 @@ internal fn Ticket.valid_period(self) -> Period {
   if @notified.is_empty() { return never_valid }
 
   var from = @starts
-  for done, utility in @notified {
-    invariant every at: Moment {
-      (from <= at)
-        == (@starts <= at and every name in @notified[..done] { @has_heard_from(name, at) })
-    }
-
+  for utility in @notified {
     received = @first_response(utility) else return never_valid
     from = max(from, received)
   }

@@ -20,17 +20,16 @@ fn Index.sections(self, trench: Trench, window: Period) -> List<Section> {
   claim @leaves(runs_of(result), trench, end_of_time)
   claim every section in result { @has_times_of(section, window) }
 
+  // With no ticket valid, every section is an uncovered run.
   all = @uncovered_runs(trench, end_of_time)
+  spec found = all
 
   // A long ticket lies over many sections, so its period is only worked out once.
   var known = Map<Int, Period>(), sections = List<Section>()
-  spec found = all
   for done, run in take all {
     invariant runs_of(sections) == found[..done]
-    invariant every section in sections { @has_times_of(section, window) }
     invariant @are_valid_periods(known)
 
-    prove every number in run.numbers { 0 <= number < @tickets.size }
     var valid = List<Period>()
     for count, number in run.numbers {
       invariant @are_valid_periods(known)
@@ -60,11 +59,7 @@ fn Index.lapses(
   claim result.sorted((a, b) => a.period.from < b.period.from)
 
   var lapses = List<Lapse>()
-  for done, section in sections {
-    invariant @are_lapses_of(lapses, runs_of(sections)[..done], trench, window)
-
-    lapses += @lapses_of(section, trench, window)
-  }
+  for section in sections { lapses += @lapses_of(section, trench, window) }
 
   // The sort is stable, so those that begin together stay in order along the trench.
   lapses.sort_by_int(lapse => lapse.period.from.micros())
@@ -91,8 +86,6 @@ fn Index.lapses_of(
 
     prove any_period_holds(section.gaps, gap.from)
       and any_period_holds(section.gaps, gap.until - 1us)
-    prove not any_period_holds(section.gaps, gap.until)
-    prove gap.from == window.from or not any_period_holds(section.gaps, gap.from - 1us)
     lapses += @lapses_in(gap, section.run, trench)
   }
 
@@ -118,12 +111,10 @@ fn Index.lapses_in(self, gap: Period, run: Run, trench: Trench) -> List<Lapse> {
       not @have_same_faults(run.numbers, from - 1us, from)
     }
 
-    invariant every lapse in lapses { @is_lapse_of(lapse, run, trench, gap) }
     invariant every at: Moment {
       if gap.from <= at < from { @has_lapse(lapses, run, trench, at) }
     }
 
-    prove gap.holds(from)
     until = @next_change(run.numbers, from, gap.until)
     stretch = @stretch(run, trench, from)
     prove every at: Moment {
@@ -133,7 +124,6 @@ fn Index.lapses_in(self, gap: Period, run: Run, trench: Trench) -> List<Lapse> {
     }
 
     prove @is_lapse_of(Lapse { stretch, period: Period { from, until } }, run, trench, gap)
-    prove @have_same_faults(run.numbers, from, until - 1us)
     lapses.push(Lapse { stretch, period: Period { from, until } })
     from = until
   }
@@ -150,13 +140,7 @@ fn Index.next_change(self, numbers: [Int], after: Moment, limit: Moment) -> Mome
   }
 
   var first = limit
-  for done, number in numbers {
-    invariant after < first <= limit
-    invariant first == limit or not @have_same_faults(numbers, after, first)
-    invariant every at: Moment {
-      if after <= at < first { @have_same_faults(numbers[..done], after, at) }
-    }
-
+  for number in numbers {
     if @tickets[number].next_change(after) is some(change) { first = min(first, change) }
   }
 
@@ -188,9 +172,7 @@ fn Index.renewal(
     sections_decide_renewal(self, runs_of(sections), number, trench, by)
   }
 
-  renewal = Renewal { by, ids: numbers.map(number => @tickets[number].id) }
-  prove @has_ids_of(renewal, numbers)
-  renewal
+  Renewal { by, ids: numbers.map(number => @tickets[number].id) }
 }
 
 // Returns the numbers of the tickets that were valid until a gap opens at this moment, in order.

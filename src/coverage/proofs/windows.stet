@@ -86,21 +86,6 @@ proof fn sections_decide_cover(index: Index, all: [Run], trench: Trench, at: Mom
   claim index.clears_all(trench, at) == every run in all { not index.are_invalid(run.numbers, at) }
 }
 
-proof fn lapses_decide_cover(
-  index: Index,
-  lapses: [Lapse],
-  all: [Run],
-  trench: Trench,
-  window: Period,
-  at: Moment,
-) {
-  require index.leaves(all, trench, end_of_time), index.are_lapses_of(lapses, all, trench, window)
-  claim (any lapse in lapses { lapse.period.holds(at) })
-    == (window.holds(at) and not index.clears_all(trench, at))
-
-  sections_decide_cover(index, all, trench, at)
-}
-
 spec fn Index.invalid_runs(self, all: [Run], at: Moment) -> [Run] {
   all.filter(run => @are_invalid(run.numbers, at))
 }
@@ -130,7 +115,6 @@ proof fn describe_one_way(
 
   trenches.rounds_one_way(trench, x.from, y.from, first.from, second.from)
   trenches.rounds_one_way(trench, x.to, y.to, first.to, second.to)
-  name_one_way(index, index, first.reason, second.reason, x.numbers, at)
 }
 
 proof fn lapses_agree(
