@@ -1,8 +1,8 @@
 # Dig ticket coverage index
 
 A library that indexes utility locate tickets, checks whether a trench lies wholly within the valid
-ones at a chosen time, and returns the stretches that don't, with reasons. The command `digcheck`
-runs it on your files.
+ones at a chosen time or all through a window of time, and returns the stretches that don't, with
+reasons. The command `digcheck` runs it on your files.
 
 ## The command
 
@@ -23,6 +23,29 @@ input and 3 if its output was lost.
 The trench file is a list of points, such as `[[0, 10], [60, 10], [60, 40]]`. The tickets file is a
 list like [demo/tickets.json](demo/tickets.json), with RFC 3339 times. Every field there is required,
 and no other is allowed. Both files use the same flat unit, such as feet or meters.
+
+### Checking the whole time that the work lasts
+
+`--until TIME` checks every moment from `--at`, or else now, until just before TIME, which must be
+later. The exit code is 0 only if the whole trench is covered throughout.
+
+    echo '[[0, 2], [70, 2]]' > tmp/road.json
+    tmp/digcheck demo/tickets.json tmp/road.json --at 2027-01-06T08:00:00Z --until 2027-01-15T17:00:00Z
+
+```text
+NOT COVERED from 2027-01-06T08:00:00Z until 2027-01-15T17:00:00Z (trench length 70)
+40 to 70 from 2027-01-06T08:00:00Z until 2027-01-07T11:30:00Z: ticket A-102 (no response from gas)
+all covered from 2027-01-07T11:30:00Z until 2027-01-15T17:00:00Z
+renew by 2027-01-25T08:00:00Z: ticket A-101
+```
+
+Every period includes its start and leaves out its end. After the verdict come:
+
+- **The lapses.** Each is a stretch, and a longest period through which it's uncovered for the same
+  reason. They're in order of when they begin, and then along the trench.
+- **`all covered`,** if there's any lapse, for each longest period in which the whole trench is covered.
+- **`renew by`,** if the trench is covered at the window's last moment. It gives the first moment, at or
+  after TIME, at which any of it is uncovered, and the tickets that covered that part until then.
 
 ## The library
 
@@ -53,6 +76,10 @@ fn main() {
 }
 ```
 
+`index.outlook(trench, Period { from, until })` answers for a window. Its `Outlook` has the `lapses`,
+the `all_covered` periods and any `renewal`, and the trench is covered throughout if there's no lapse.
+It fails with `EmptyWindow` unless `until` is later than `from`.
+
 One index answers for any trench and any time. When tickets change, build a new one. `Index.of` fails
 with `DuplicateId` if two tickets share an id, or with `BlankUtility` if one notified a blank name.
 
@@ -72,18 +99,24 @@ with `DuplicateId` if two tickets share an id, or with `BlankUtility` if one not
   whose rectangles it touches. Reading 100,000 tickets and checking a trench across them took 0.2 s
   and 110 MB, and a million took 2 s and 1 GB. A trench of 100,000 legs in a ticket of 200,000
   corners took 0.2 s.
+- **For a window,** the trench is cut once, wherever the tickets over it change, and each part is
+  followed through the times of just its own tickets. A year on a row of 50,000 tickets, all with
+  different times, took 0.9 s and 100 MB, and on a row of a million it took 16 s and 1.6 GB.
 
 ## Limits
 
 - **Thousands of tickets over one place may be slow.** Every leg is checked against each ticket whose
   bounding rectangle it touches, so 20,000 legs across 20,000 long diagonal strips take over a minute.
+- **A window is slower where tickets overlap deeply,** since it looks at every ticket over each part of
+  the trench, even a covered part. A row of 50,000 that lie 100 deep took 6 s, and 1,000 deep takes over
+  a minute.
 - **A time outside the years 0 to 9999 is printed as the nearest one inside them.** The verdict still
   goes by the time that was given.
 
 ## What's proved, and what's only tested
 
-The numbers are those of the rules in [NOTES.md](NOTES.md). The claims hold for any tickets, trench
-and time.
+The numbers are those of the rules in [NOTES.md](NOTES.md). The claims hold for any tickets, trench,
+time and window.
 
 | Rule | What's proved |
 |-|-|
@@ -94,13 +127,22 @@ and time.
 | 5. Distances enclose the stretch | Each leg's length is bounded on both sides, to within a billionth of a billionth. A stretch's ends are the nearest nine-place distances outside the sums of those bounds, and never equal. |
 | 6. Reasons are right | All along a stretch, the tickets over it are just those that it names, in the order given, each with all of its faults and no others. Stretches are in order, and two that adjoin have different tickets. |
 | 7. A blank name gets no verdict | No index holds a ticket that notified a blank name. |
-| 8. Your files are judged, at your time | The library gets just the tickets and the points that were decoded from the two named files, in order, with no field changed. It's asked about the time of `--at`, to the microsecond, or else the clock's. The decoding itself is only tested. |
+| 8. Your files are judged, at your time | The library gets just the tickets and the points that were decoded from the two named files, in order, with no field changed. It's asked about the time of `--at`, to the microsecond, or else the clock's. A window runs from that time to that of `--until`. The decoding itself is only tested. |
+| 9. Lapses match each moment | At every moment of a window, the lapses that hold have each stretch that a check then gives, and no other. Each lapse is within the window and couldn't be longer at either end, and they're in order of when they begin. The order of those that begin together, and that none is listed twice, are only tested. |
+| 10. No false assurance | Every place on the trench is inside a valid ticket at every moment of a window with no lapse, of each covered period, and from the window's end until the time to renew. |
+| 11. Handovers leave no lapse | No lapse holds at a moment when every place has a valid ticket over it. By rules 3 and 9, a covered part of a trench has none either. |
+
+The covered periods are proved to be all of the window's covered moments, in order and never split. A
+renewal is given just when the window's last moment is covered. Some of the trench is uncovered at its
+time, and it names just the tickets over that part that were valid a microsecond before, once each and
+in the order given. A window is refused just when its end isn't later than its start.
 
 It's also proved that tickets are refused just when two share an id or one notified a blank name, and
 that a refusal for a blank name gives the id of such a ticket. A polygon is refused just when it's
 flat, and a trench for having no length just when all its points are the same. When the command
-answers, its exit code is 0 if the library returned no stretch, and otherwise 1. Apart from `--help`,
-it never exits with 0 unless the library has said that the trench is covered.
+answers, its exit code is 0 if the library returned no stretch, or with `--until` no lapse, and
+otherwise 1. Apart from `--help`, it never exits with 0 unless the library has said that the trench is
+covered.
 
 ### Where the proofs stop
 
@@ -125,6 +167,10 @@ they just miss an edge or the trench. Each stretch's distances are checked to th
 with its tickets and their faults. test/large.py checks the built command on 100,000 tickets, against
 answers worked out in Python. test/growth.py checks that long trenches and the tickets along them
 take little longer together than apart.
+
+A window's whole outlook is compared with checking each of its microseconds in turn, on about 2,000
+crowded maps whose times often tie. test/window.py checks every line for a year on 50,000 tickets, and
+that it takes at most 20 times as long as one moment.
 
 Drawn tickets and trenches are written as JSON, and have to read back just as the library would take
 them directly. Drawn coordinates, with and without exponents, have to be refused just when they break
