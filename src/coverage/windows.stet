@@ -179,17 +179,17 @@ fn Index.renewal(
 fn Index.expiring(self, sections: [Section], at: Moment) -> List<Int> {
   claim @are_expiring(result, sections, at)
 
-  var numbers = List<Int>()
+  // A long ticket may lie over very many of the sections, so repeats aren't kept.
+  var over = Set<Int>()
   for done, section in sections {
     invariant every number: Int {
-      numbers.has(number) == is_over_gap(number, sections[..done], at)
+      over.has(number) == is_over_gap(number, sections[..done], at)
     }
 
-    if section.next_gap == at { numbers += section.run.numbers }
+    if section.next_gap == at { over.extend(section.run.numbers) }
   }
 
-  numbers.sort()
-  numbers.dedup()
+  numbers = over.keys().sorted()
   prove pieces.is_rising(numbers)
   prove every number: Int { numbers.has(number) == is_over_gap(number, sections, at) }
   numbers.filter(number => @tickets[number].faults(at - 1us).is_empty())
