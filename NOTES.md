@@ -10,7 +10,8 @@ None.
    hasn't responded. One that notified nobody covers nothing.
 3. Valid tickets that adjoin or overlap cover my trench together, with no false gap at the seam.
 4. The index gives me the same answer as checking every ticket one by one.
-5. The distances that I'm given enclose the whole uncovered stretch, and never round it away.
+5. The distances that I'm given enclose the whole uncovered stretch, and never round it away, however
+   few decimal places I ask for.
 6. Each uncovered stretch names just the tickets that lie over it, and all that's wrong with each.
 7. I never get a verdict from tickets of which one notified a blank name.
 8. The command judges the tickets and the trench just as my files give them, at the time that I asked
@@ -21,6 +22,8 @@ None.
     trench is uncovered.
 11. Valid tickets that follow one another cover my trench together, with no false lapse at the
     handover.
+12. No distance in my report has more decimal places than I asked for.
+13. Asking for fewer places never changes my verdict.
 
 ## Other rules
 - A name is blank if it's empty, or has only spaces, tabs, line feeds and carriage returns. If any
@@ -52,3 +55,6 @@ None.
   same microsecond is refused.
 - If a window has no lapse, the library gives the whole window as its one covered period. The command
   prints no line for that.
+- With `--places`, a stretch's start is rounded down and its end up, as rule 5 needs, and not to the
+  nearest. The trench's length is rounded up, so that no stretch ends beyond it.
+- `--places` never joins, drops or reorders lines, even if two then overlap or read the same.
