@@ -1,4 +1,4 @@
-// digcheck TICKETS TRENCH [--at TIME] [--until TIME]
+// digcheck TICKETS TRENCH [--at TIME] [--until TIME] [--places N]
 import cli
 import io
 import system
@@ -6,6 +6,7 @@ import time
 import ./coverage/coverage
 import ./files
 import ./report
+import ./rounding { Places }
 
 // Lists the stretches of a trench that no valid locate ticket covers. Exits with 0 if there are
 // none, and with 1 if there are some.
@@ -14,10 +15,15 @@ data Options {
   trench: cli.File,        // a JSON list of [x, y] points
   at: time.Timestamp?,     // when the digging is, as in 2027-01-06T08:00:00-05:00 (default: now)
   until: time.Timestamp?,  // check every moment from --at until just before this time
+  places: Places = 9,      // round distances outward to N decimal places
 }
 
 Options is cli.Cli {
-  tickets as "TICKETS", trench as "TRENCH", at as "--at TIME", until as "--until TIME"
+  tickets as "TICKETS",
+  trench as "TRENCH",
+  at as "--at TIME",
+  until as "--until TIME",
+  places as "--places N"
 }
 
 table Outcome | exit_code: u8 {
@@ -95,14 +101,15 @@ fn run(options: Options) -> Outcome {
   index = files.parse_tickets(tickets_json) catch e { fail bad_input("{options.tickets}: {e}") }
   trench = files.parse_trench(trench_json) catch e { fail bad_input("{options.trench}: {e}") }
   at = options.at?.moment() else Clock.now()
+  places = options.places
 
   (is_covered, answer) = if options.until is some(until) {
     window = coverage.Period { from: at, until: until.moment() }
     outlook = index.outlook(trench, window) catch e { fail bad_input("--until: {e}") }
-    (outlook.lapses.is_empty(), report.window_text(outlook, trench.length(), window))
+    (outlook.lapses.is_empty(), report.window_text(outlook, trench.length(), window, places))
   } else {
     stretches = index.uncovered(trench, at)
-    (stretches.is_empty(), report.text(stretches, trench.length(), at))
+    (stretches.is_empty(), report.text(stretches, trench.length(), at, places))
   }
 
   io.with_stdout(print => print(answer)) catch e {

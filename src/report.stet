@@ -2,23 +2,26 @@
 import printf
 import time { Timestamp }
 import ./coverage/coverage { Distance, Lapse, Outlook, Period, Stretch }
+import ./rounding { Places }
 
 // Returns a line with the verdict, and then a line for each stretch.
-pub fn text(stretches: [Stretch], length: Distance, at: Moment) -> Text {
-  var lines = verdict_line(stretches.is_empty(), "at {Timestamp.of(at)}", length)
-  for Stretch { from, to, reason } in stretches {
-    lines.add("{short(from)} to {short(to)}: {printf.replace_control_chars(reason.text())}\n")
+pub fn text(stretches: [Stretch], length: Distance, at: Moment, places: Places) -> Text {
+  var lines = verdict_line(stretches.is_empty(), "at {Timestamp.of(at)}", length, places)
+  for stretch in stretches {
+    (from, to) = rounding.outward(stretch, places)
+    lines.add("{from} to {to}: {printf.replace_control_chars(stretch.reason.text())}\n")
   }
 
   lines
 }
 
 // Returns a line with the verdict, and then the lapses, the periods between them and the renewal.
-pub fn window_text(outlook: Outlook, length: Distance, window: Period) -> Text {
-  var lines = verdict_line(outlook.lapses.is_empty(), window.text(), length)
+pub fn window_text(outlook: Outlook, length: Distance, window: Period, places: Places) -> Text {
+  var lines = verdict_line(outlook.lapses.is_empty(), window.text(), length, places)
   for Lapse { stretch, period } in outlook.lapses {
+    (from, to) = rounding.outward(stretch, places)
     reason = printf.replace_control_chars(stretch.reason.text())
-    lines.add("{short(stretch.from)} to {short(stretch.to)} {period}: {reason}\n")
+    lines.add("{from} to {to} {period}: {reason}\n")
   }
 
   if not outlook.lapses.is_empty() {
@@ -33,9 +36,8 @@ pub fn window_text(outlook: Outlook, length: Distance, window: Period) -> Text {
   lines
 }
 
-fn verdict_line(is_covered: Bool, when: Str, length: Distance) -> Text {
+// The length is rounded up, so that no stretch ends beyond it.
+fn verdict_line(is_covered: Bool, when: Str, length: Distance, places: Places) -> Text {
   verdict = if is_covered { "COVERED" } else { "NOT COVERED" }
-  "{verdict} {when} (trench length {short(length)})\n"
+  "{verdict} {when} (trench length {rounding.up(length, places)})\n"
 }
-
-fn short(distance: Distance) -> Text { distance.text().without_trailing_zeros() }

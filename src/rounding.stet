@@ -1,6 +1,6 @@
 // Writes distances to a chosen number of decimal places.
 import decimal
-import ./coverage/coverage { Distance }
+import ./coverage/coverage { Distance, Stretch }
 
 pub type Places = Int where 0 <= it <= 9
 
@@ -12,7 +12,12 @@ pub Rounded is Shown {
   fn text(self) -> Text { decimal.text(@count, @places).without_trailing_zeros() }
 }
 
-pub fn down(distance: Distance, places: Places) -> Rounded {
+// Returns a stretch's two ends. Rounding them to the nearest could hide some of it, or all of it.
+pub fn outward(stretch: Stretch, places: Places) -> (Rounded, Rounded) {
+  (down(stretch.from, places), up(stretch.to, places))
+}
+
+fn down(distance: Distance, places: Places) -> Rounded {
   Rounded { count: distance.units.floor_div(billionths_per_count(places)), places }
 }
 
