@@ -31,12 +31,19 @@ def check(tickets, path, expected):
     with open("trench", "w") as file:
         file.write(points_json(path))
     command = [os.environ["PROGRAM"], "tickets", "trench", "--at", "2027-01-06T00:00:00Z"]
+    check_report(command, expected, places=9)
+    check_report(command + ["--places", "2"], expected, places=2)
+
+
+def check_report(command, expected, places):
     run = subprocess.run(command, capture_output=True, text=True, timeout=120)
     assert run.returncode == 1, run.stderr
     lines = run.stdout.splitlines()[1:]
     assert len(lines) == len(expected), (len(lines), len(expected))
+    step = UNIT // 10**places
     for line, (start, end, reason) in zip(lines, expected):
-        wanted = f"{decimal(floor(start))} to {decimal(ceil(end))}: {reason}"
+        low, high = floor(Fraction(start, step)) * step, ceil(Fraction(end, step)) * step
+        wanted = f"{decimal(low)} to {decimal(high)}: {reason}"
         assert line == wanted, (line, wanted)
 
 
