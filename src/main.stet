@@ -85,6 +85,13 @@ fn run(options: Options) -> Outcome {
       and result.exit_code == if outlook.lapses.is_empty() { 0 } else { 1 }
   }
 
+  // A person goes by the first words, which agree with the exit code whatever the places.
+  claim if succeeds {
+    io.printed() is some(output) and report.gives_verdict(output, result.exit_code == 0)
+  }
+
+  claim before rounding.Rounded.text(distance) { distance.places == options.places }
+
   // The library is asked about the files that were named, at the time asked for, or else now.
   claim before coverage.Index.uncovered(index, trench, at) {
     are_from_named_files(options, index, trench) and is_time_asked_for(options, at)

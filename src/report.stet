@@ -4,8 +4,14 @@ import time { Timestamp }
 import ./coverage/coverage { Distance, Lapse, Outlook, Period, Stretch }
 import ./rounding { Places }
 
+pub spec fn gives_verdict(report: [u8], is_covered: Bool) -> Bool {
+  report.starts_with(if is_covered { "COVERED " } else { "NOT COVERED " })
+}
+
 // Returns a line with the verdict, and then a line for each stretch.
 pub fn text(stretches: [Stretch], length: Distance, at: Moment, places: Places) -> Text {
+  claim gives_verdict(result, stretches.is_empty())
+
   var lines = verdict_line(stretches.is_empty(), "at {Timestamp.of(at)}", length, places)
   for stretch in stretches {
     (from, to) = rounding.outward(stretch, places)
@@ -17,6 +23,8 @@ pub fn text(stretches: [Stretch], length: Distance, at: Moment, places: Places) 
 
 // Returns a line with the verdict, and then the lapses, the periods between them and the renewal.
 pub fn window_text(outlook: Outlook, length: Distance, window: Period, places: Places) -> Text {
+  claim gives_verdict(result, outlook.lapses.is_empty())
+
   var lines = verdict_line(outlook.lapses.is_empty(), window.text(), length, places)
   for Lapse { stretch, period } in outlook.lapses {
     (from, to) = rounding.outward(stretch, places)
