@@ -47,6 +47,25 @@ Every period includes its start and leaves out its end. After the verdict come:
 - **`renew by`,** if the trench is covered at the window's last moment. It gives the first moment, at or
   after TIME, at which any of it is uncovered, and the tickets that covered that part until then.
 
+### Fewer decimal places
+
+`--places N` rounds every distance in the report to N decimal places, with or without `--until`. N is a
+whole number from 0 to 9, and the default is 9.
+
+    tmp/digcheck demo/tickets.json demo/trench.json --at 2027-01-06T08:00:00Z --places 1
+
+```text
+NOT COVERED at 2027-01-06T08:00:00Z (trench length 90)
+15 to 25: no ticket
+40 to 70: ticket A-102 (no response from gas)
+70 to 70.1: no ticket
+70 to 90: ticket A-103 (expired at 2026-12-31T08:00:00Z)
+```
+
+A stretch's start is rounded down and its end up, so the numbers always enclose all of it, and the gap
+from 70 to 70.001 still shows. Neighboring stretches may then overlap, as the last two do here. The
+trench's length is rounded up.
+
 ## The library
 
 Add it to your project with `stet add THIS_FOLDER/src/coverage dig/coverage`. Its interface is
@@ -124,13 +143,15 @@ time and window.
 | 2. Invalid tickets cover nothing | A ticket is valid, and gives cover, just when it has started, hasn't expired, notified somebody and has every response. |
 | 3. Tickets cover together | No valid ticket contains any of a stretch, as it was before rounding, except for single points: at most one for each edge and leg. |
 | 4. The index changes nothing | The tree has every ticket, under bounds that enclose it. Its answer is the same, to the last digit, as that of an index which checks every edge of every ticket. |
-| 5. Distances enclose the stretch | Each leg's length is bounded on both sides, to within a billionth of a billionth. A stretch's ends are the nearest nine-place distances outside the sums of those bounds, and never equal. |
+| 5. Distances enclose the stretch | Each leg's length is bounded on both sides, to within a billionth of a billionth. A stretch's ends are the nearest nine-place distances outside the sums of those bounds, and never equal. Rounding them outward to fewer places gives the nearest numbers that enclose them, which are never equal either. That the report's lines show those numbers is only tested. |
 | 6. Reasons are right | All along a stretch, the tickets over it are just those that it names, in the order given, each with all of its faults and no others. Stretches are in order, and two that adjoin have different tickets. |
 | 7. A blank name gets no verdict | No index holds a ticket that notified a blank name. |
 | 8. Your files are judged, at your time | The library gets just the tickets and the points that were decoded from the two named files, in order, with no field changed. It's asked about the time of `--at`, to the microsecond, or else the clock's. A window runs from that time to that of `--until`. The decoding itself is only tested. |
 | 9. Lapses match each moment | At every moment of a window, the lapses that hold have each stretch that a check then gives, and no other. Each lapse is within the window and couldn't be longer at either end, and they're in order of when they begin. The order of those that begin together, and that none is listed twice, are only tested. |
 | 10. No false assurance | Every place on the trench is inside a valid ticket at every moment of a window with no lapse, of each covered period, and from the window's end until the time to renew. |
 | 11. Handovers leave no lapse | No lapse holds at a moment when every place has a valid ticket over it. By rules 3 and 9, a covered part of a trench has none either. |
+| 12. No more places than you asked for | Each rounded distance that's written has at most the digits after its point that `--places` allows. That the report writes all of its distances that way is only tested. |
+| 13. Places don't change the verdict | Whatever the places, the exit code is the library's verdict, and the output begins with `COVERED` or `NOT COVERED` to match. |
 
 The covered periods are proved to be all of the window's covered moments, in order and never split. A
 renewal is given just when the window's last moment is covered. Some of the trench is uncovered at its
@@ -155,9 +176,9 @@ covered.
 - **The claims are about calls that return.** Cross and dot products, crossings and square roots are
   proved never to overflow. Other arithmetic and indexes are checked at run time wherever they aren't
   proved, so a fault there would be a panic and not a wrong answer. A query isn't proved to end.
-- **Only tested:** decoding the JSON and the command line, the words and numbers as they're printed,
-  the trench's total length, noticing that a read or a print failed, the other exit codes, refusing a
-  trench for being too long, and that the command doesn't refuse good files.
+- **Only tested:** decoding the JSON and the command line, the words and numbers as they're printed
+  (beyond rules 12 and 13), the trench's total length, noticing that a read or a print failed, the other
+  exit codes, refusing a trench for being too long, and that the command doesn't refuse good files.
 
 ### The tests
 
@@ -165,8 +186,8 @@ They compare the index with a scan of every ticket, and with an independent mode
 on over 1,700 small, crowded maps. On 500 or more of those, corners are moved by a billionth, so that
 they just miss an edge or the trench. Each stretch's distances are checked to the ninth place, along
 with its tickets and their faults. test/large.py checks the built command on 100,000 tickets, against
-answers worked out in Python. test/growth.py checks that long trenches and the tickets along them
-take little longer together than apart.
+answers worked out in Python, at nine places and at two. test/growth.py checks that long trenches and
+the tickets along them take little longer together than apart.
 
 A window's whole outlook is compared with checking each of its microseconds in turn, on about 2,000
 crowded maps whose times often tie. test/window.py checks every line for a year on 50,000 tickets, and
@@ -174,4 +195,5 @@ that it takes at most 20 times as long as one moment.
 
 Drawn tickets and trenches are written as JSON, and have to read back just as the library would take
 them directly. Drawn coordinates, with and without exponents, have to be refused just when they break
-a limit, with a message that gives it.
+a limit, with a message that gives it. Drawn distances are rounded down and up, and have to read back
+as the nearest numbers with few enough places.
