@@ -134,48 +134,52 @@ with `DuplicateId` if two tickets share an id, or with `BlankUtility` if one not
 
 ## What's proved, and what's only tested
 
-The numbers are those of the rules in [NOTES.md](NOTES.md). The claims hold for any tickets, trench,
-time and window.
+The numbers are those of the rules in [NOTES.md](NOTES.md). The proofs hold for any tickets, trench,
+time and window. Most are about the library's answers. The command's verdict and its exit code are
+proved to match those, but that the rest of its report shows them in full is only tested.
 
 | Rule | What's proved |
 |-|-|
-| 1. No gap is missed | A trench has just the legs of its path, in order. Each place on it that's outside every valid ticket is within a returned stretch. |
+| 1. No gap is missed | Your whole path is checked, in order. Each place on it that's outside every valid ticket is within a returned stretch. |
 | 2. Invalid tickets cover nothing | A ticket is valid, and gives cover, just when it has started, hasn't expired, notified somebody and has every response. |
-| 3. Tickets cover together | No valid ticket contains any of a stretch, as it was before rounding, except for single points: at most one for each edge and leg. |
-| 4. The index changes nothing | The tree has every ticket, under bounds that enclose it. Its answer is the same, to the last digit, as that of an index which checks every edge of every ticket. |
-| 5. Distances enclose the stretch | Each leg's length is bounded on both sides, to within a billionth of a billionth. A stretch's ends are the nearest nine-place distances outside the sums of those bounds, and never equal. Rounding them outward to fewer places gives the nearest numbers that enclose them, which are never equal either. That the report's lines show those numbers is only tested. |
+| 3. Tickets cover together | Before its distances are rounded, no length of a stretch is inside a valid ticket. It can only touch that ticket's boundary at single points. |
+| 4. The index changes nothing | The answer is the same, to the last digit, as checking every edge of every ticket. |
+| 5. Distances enclose the stretch | A stretch's two distances enclose all of it and are never equal, at any number of places. Each is the nearest that's sure to enclose it, given that each leg is measured to a billionth of a billionth. |
 | 6. Reasons are right | All along a stretch, the tickets over it are just those that it names, in the order given, each with all of its faults and no others. Stretches are in order, and two that adjoin have different tickets. |
-| 7. A blank name gets no verdict | No index holds a ticket that notified a blank name. |
+| 7. A blank name gets no verdict | No index holds a ticket that notified a blank name. Blank means empty, or only plain spaces, tabs, line feeds and carriage returns, so a no-break space counts as a name. |
 | 8. Your files are judged, at your time | The library gets just the tickets and the points that were decoded from the two named files, in order, with no field changed. It's asked about the time of `--at`, to the microsecond, or else the clock's. A window runs from that time to that of `--until`. The decoding itself is only tested. |
 | 9. Lapses match each moment | At every moment of a window, the lapses that hold have each stretch that a check then gives, and no other. Each lapse is within the window and couldn't be longer at either end, and they're in order of when they begin. The order of those that begin together, and that none is listed twice, are only tested. |
 | 10. No false assurance | Every place on the trench is inside a valid ticket at every moment of a window with no lapse, of each covered period, and from the window's end until the time to renew. |
-| 11. Handovers leave no lapse | No lapse holds at a moment when every place has a valid ticket over it. By rules 3 and 9, a covered part of a trench has none either. |
-| 12. No more places than you asked for | Each rounded distance that's written has at most the digits after its point that `--places` allows. That the report writes all of its distances that way is only tested. |
+| 11. Handovers leave no lapse | There's no lapse while the whole trench is covered, whichever tickets cover it. By rules 3 and 9, a covered part of a trench has none either. |
+| 12. No more places than you asked for | A rounded distance is written with no more places than `--places` allows. That the report rounds every one of its distances is only tested. |
 | 13. Places don't change the verdict | Whatever the places, the exit code is the library's verdict, and the output begins with `COVERED` or `NOT COVERED` to match. |
 
-The covered periods are proved to be all of the window's covered moments, in order and never split. A
-renewal is given just when the window's last moment is covered. Some of the trench is uncovered at its
-time, and it names just the tickets over that part that were valid a microsecond before, once each and
-in the order given. A window is refused just when its end isn't later than its start.
+These are proved too:
 
-It's also proved that tickets are refused just when two share an id or one notified a blank name, and
-that a refusal for a blank name gives the id of such a ticket. A polygon is refused just when it's
-flat, and a trench for having no length just when all its points are the same. When the command
-answers, its exit code is 0 if the library returned no stretch, or with `--until` no lapse, and
-otherwise 1. Apart from `--help`, it never exits with 0 unless the library has said that the trench is
-covered.
+- **Covered periods** hold just the window's wholly covered moments, in order, and are never split.
+- **A renewal** is given just when the window's last moment is covered. Some of the trench is uncovered
+  at the time to renew. The tickets named are just those that covered that part a microsecond before,
+  once each and in the order given.
+- **The library refuses tickets** just when two share an id or one notified a blank name. For a blank
+  name, it gives that ticket's id.
+- **It refuses a polygon** just when all its corners are on one line, and **a window** just when its end
+  isn't later than its start. It says that **a trench** has no length just when all its points are the
+  same.
+- **When the command answers,** it exits with 0 if the library found no stretch, or with `--until` no
+  lapse, and otherwise with 1. Apart from `--help`, nothing else exits with 0.
 
 ### Where the proofs stop
 
 - **"Inside" is a definition,** which is `contains` in [rings.stet](src/coverage/rings.stet): on the
   ring, or with an odd number of edges due east. It calls none of the code that it judges. The other
   terms are in [terms.stet](src/coverage/terms.stet).
-- **A place is a fraction of a leg,** with up to 127 bits above and below the line, and the trench's
-  very last point is left out. A crossing needs at most 123 bits, so there's such a place strictly
-  between any two. That last step is an argument, and not a proof.
+- **A place on a trench is an exact fraction of the way along a leg,** of two whole numbers of up to 127
+  bits. The trench's very last point is left out. Where a leg crosses an edge takes at most 123 bits,
+  so even the thinnest gap has such a place inside it. That last step is an argument, and not a proof.
 - **The claims are about calls that return.** Cross and dot products, crossings and square roots are
   proved never to overflow. Other arithmetic and indexes are checked at run time wherever they aren't
-  proved, so a fault there would be a panic and not a wrong answer. A query isn't proved to end.
+  proved, so a fault there would be a panic and not a wrong answer. A check isn't proved to end, or to
+  be fast.
 - **Only tested:** decoding the JSON and the command line, the words and numbers as they're printed
   (beyond rules 12 and 13), the trench's total length, noticing that a read or a print failed, the other
   exit codes, refusing a trench for being too long, and that the command doesn't refuse good files.
