@@ -66,3 +66,54 @@ I saw each of these. NOTES.md or README.md gives the rule behind all but the las
 - **Size.** A town of 100,000 tickets, 100,000 handovers on one lot, a year of renewals, 100 utilities
   along 100,000 legs, and a comb of 200,000 corners. Each took under 3 s, with a year's window too.
 - **The library.** README.md's example, in a new project, prints what it says.
+
+## 2027-01-07, of 1ec4286
+
+I found no new bug. The code hasn't changed since the review above, so its bug and its questions are
+still open. I looked where it didn't.
+
+### For the owner to decide
+
+I saw each of these, and none breaks a rule in SPEC.md, README.md or NOTES.md.
+
+1. **A placeholder date counts as a response.** Some systems export "not yet" as `0001-01-01T00:00:00Z`
+   or `1970-01-01T00:00:00Z`. With either as `received`, a ticket for January 2027 gives `COVERED`. No
+   response is too old to count.
+2. **A trench on the line between a valid ticket and an unanswered one is covered.** With a valid ticket
+   below y = 10, and one above it with no response from gas, `[[0,10],[10,10]]` is `COVERED`. A billionth
+   higher, none of it is. That follows from a boundary being inside and a trench having no width, but
+   half of a real trench would be in unmarked ground.
+3. **One response answers for a name that's notified twice.** `"notified": ["gas", "gas"]` with one
+   response gives `COVERED`. That's right for a repeat, and wrong for two utilities with one name.
+4. **A repeated `--until` or `--places` drops the earlier one,** as `--at` does. On a ticket for January,
+   `--until 2027-03-01T00:00:00Z --until 2027-01-20T00:00:00Z` exits with 0. The dropped value isn't
+   checked, so `--places 10 --places 2` is accepted.
+5. **Expired tickets slow a window as much as live ones.** I put one valid ticket over a one-leg trench,
+   and under it 10,000 of different lengths from the same start, all expired before the window. That
+   took 64 s and 400 MB to print `COVERED`, and one moment took 0.02 s. It's README.md's limit on deep
+   overlap, but a file that keeps its history only gets deeper. A corridor of 10,000 corners that was
+   renewed 130 times took 15 s with a trench of 100,000 legs.
+
+### What I tried
+
+- **Known answers.** I cut gaps a few billionths wide into 2,000 corridors, most of them slanted, as
+  shuffled tickets or as one comb, and ran the trench either way. Every distance was exact. Five maps
+  went past the coordinate limit, and were rightly refused.
+- **Numbers.** I compared 12,000 drawn coordinates with exact fractions, and none was misread. A
+  coordinate in quotes, such as `"1.5"`, is accepted, which isn't documented. In quotes it can't have an
+  exponent, and the message is then just "isn't valid".
+- **The calendar.** I compared 6,000 drawn times with Python, both as `--at` and in a file. They had
+  leap days, impossible dates, offsets, long fractions and years before 1970. All matched or were
+  rightly refused.
+- **The command line.** Empty and missing values, misspelled options, `--`, `--at --help`, file names
+  that aren't UTF-8, and another time zone. No mistake passed for `COVERED`, apart from item 4.
+- **Text.** Half a surrogate pair, a field repeated through an escape, a byte-order mark, UTF-16,
+  comments, a million open brackets, a polygon with holes, and ids with direction marks.
+- **Files.** Swapped, a folder, one pipe named twice, the command's own output, a 4.4 GB pipe, and a file
+  that was replaced over and over during 500 runs.
+- **Speed.** A shuffled town of 100,000 tickets, with county-wide tickets or far-off typos among them, a
+  street grid and a ring road each took under a second for 100,000 legs. A spiral took 5 s. Only inputs
+  that no real job has took over 40 s: 3,000 legs that each cross 3,000 tickets, and a window in which
+  3,000 utilities answer one ticket.
+- **The library.** A caller in a new project checked 1,250 windows whose times included the first and
+  last `Moment`. Verdicts and renewals were right, and nothing panicked.
