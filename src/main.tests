@@ -565,3 +565,51 @@ test "places that aren't a whole number from 0 to 9 are refused" with scenarios 
 test "the help shows --places" with scenarios {
   with_demo(() => { expect run_command("--help").stdout.contains("--places N") })
 }
+
+fn answered_at(id: Str, west: Int, east: Int, times: [Text]) -> Written {
+  responses: List<(Text, Text)> = times.map(received => ("gas", received))
+  Written { ..block(id, west, east, "01-04", "01-25"), responses }
+}
+
+test "a placeholder date isn't a response" with scenarios {
+  tickets = [
+    Written {
+      ..block("A-101", 0, 40, "01-04", "01-25"),
+      notified: ["gas", "water"],
+      responses: [("gas", "0001-01-01T00:00:00Z"), ("water", morning("01-03"))],
+    },
+    answered_at("A-102", 40, 90, ["1970-01-01T00:00:00Z"]),
+  ]
+  with_demo(() => {
+    write_files(tickets, road(90))
+    expect check_demo() == not_covered("90", [
+      "0 to 40: ticket A-101 (no response from gas)",
+      "40 to 90: ticket A-102 (no response from gas)",
+    ])
+  })
+}
+
+test "a response counts if it's 365 days before the start, and no earlier" with scenarios {
+  tickets = [
+    answered_at("A-101", 0, 40, ["2026-01-04T08:00:00Z"]),
+    answered_at("A-102", 40, 90, ["2026-01-04T07:59:59.999999Z"]),
+  ]
+  with_demo(() => {
+    write_files(tickets, road(90))
+    expect check_demo() == not_covered("90", ["40 to 90: ticket A-102 (no response from gas)"])
+  })
+}
+
+test "a real response after a placeholder counts from when it was received" with scenarios {
+  ticket = answered_at("A-101", 0, 90, ["1970-01-01T00:00:00Z", "2027-01-07T11:30:00Z"])
+  expected = """
+    NOT COVERED from 2027-01-06T08:00:00Z until 2027-01-15T17:00:00Z (trench length 90)
+    0 to 90 from 2027-01-06T08:00:00Z until 2027-01-07T11:30:00Z: ticket A-101 (no response from gas)
+    all covered from 2027-01-07T11:30:00Z until 2027-01-15T17:00:00Z
+    renew by 2027-01-25T08:00:00Z: ticket A-101
+    """
+  with_demo(() => {
+    write_files([ticket], road(90))
+    expect check_window(morning("01-06")) == CommandResult { exit_code: 1, stdout: "{expected}\n" }
+  })
+}
