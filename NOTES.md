@@ -24,6 +24,7 @@ None.
     handover.
 12. No distance in my report has more decimal places than I asked for.
 13. Asking for fewer places never changes my verdict.
+14. A response dated more than 365 days before its ticket starts never changes my answer.
 
 ## Other rules
 - A name is blank if it's empty, or has only spaces, tabs, line feeds and carriage returns. If any

@@ -203,6 +203,10 @@ test "they agree on a fixed five hundred worlds of near misses" {
   }
 }
 
+test "they agree where responses are about a year older than their tickets" (seed: u32, ages: u32) {
+  expect_model_answer(on_grid(seed, 1).backdated(ages))
+}
+
 test "they agree on rings of many corners" (seed: u32, nudges: u32) {
   world = World.winding(seed).scaled(each(3, 25_000_000_123_456_789))
   expect_model_answer(if each(true, false) { world.nudged(nudges) } else { world })

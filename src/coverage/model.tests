@@ -100,6 +100,20 @@ fn nudge(edit rng: random.Rng, edit spots: [Spot]) {
   }
 }
 
+const year = 365 * 24
+
+// Moves some of the responses back to within an hour of 365 days before their ticket starts.
+pub fn World.backdated(self, seed: Int) -> World {
+  var rng = random.new(seed), world = copy self
+  for edit ticket in world.tickets {
+    for edit response in ticket.responses {
+      if rng.chance(0.7) { response.1 = ticket.starts - year + rng.between(-1, 1) }
+    }
+  }
+
+  world
+}
+
 pub fn World.uncovered(self) -> List<PlainStretch> {
   var stretches = List<PlainStretch>(), was_uncovered = false
   var walked_least = Integer.from_int(0), walked_most = Integer.from_int(0)
@@ -148,8 +162,9 @@ pub fn PlainTicket.faults(self) -> List<PlainFault> {
   if @starts > 0 { faults.push(:too_early) }
   if @expires <= 0 { faults.push(:too_late) }
   if @notified.is_empty() { faults.push(:told_nobody) }
+  counted = @responses.filter(((_, hour)) => hour + year >= @starts)
   for utility in @notified {
-    if not @responses.any(((from, hour)) => from == utility and hour <= 0) {
+    if not counted.any(((from, hour)) => from == utility and hour <= 0) {
       faults.push(:awaits(utility))
     }
   }

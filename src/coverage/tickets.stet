@@ -49,11 +49,24 @@ internal fn Ticket.notified_blank_name(self) -> Bool {
   @notified.any(name => name.bytes.all(byte => blanks.has(byte)))
 }
 
+// The response was received more than 365 days before the ticket starts.
+spec fn is_too_old(response: Response, ticket: Ticket) -> Bool {
+  ticket.starts - response.received > 24h * 365
+}
+
+pub spec fn differ_only_in_old_responses(a: Ticket, b: Ticket) -> Bool {
+  b == Ticket { ..a, responses: b.responses }
+    and (every response in a.responses { b.responses.has(response) or is_too_old(response, a) })
+    and every response in b.responses { a.responses.has(response) or is_too_old(response, b) }
+}
+
 pub spec fn is_valid(ticket: Ticket, at: Moment) -> Bool {
   ticket.starts <= at < ticket.expires
     and ticket.notified.size > 0
     and every utility in ticket.notified {
-      any response in ticket.responses { response.utility == utility and response.received <= at }
+      any response in ticket.responses {
+        response.utility == utility and response.received <= at and not is_too_old(response, ticket)
+      }
     }
 }
 
@@ -63,7 +76,7 @@ pub spec fn has_fault(ticket: Ticket, fault: Fault, at: Moment) -> Bool {
     :expired(expires) => expires == ticket.expires and expires <= at
     :nobody_notified => ticket.notified.size == 0
     :no_response(utility) => ticket.notified.has(utility) and every response in ticket.responses {
-      response.utility != utility or at < response.received
+      response.utility != utility or at < response.received or is_too_old(response, ticket)
     }
   }
 }

@@ -159,3 +159,20 @@ test "so it is on a fixed two thousand maps, which have every kind of outlook" {
   expect all.count(outlook => outlook.all_covered.size > 1) >= 10
   expect all.count(outlook => outlook.renewal is some(renewal) and renewal.ids.size > 1) >= 10
 }
+
+test "responses from over 365 days before a ticket starts change no outlook" (seed: u32) {
+  var rng = random.new(seed)
+  (index, trench) = changing_map(edit rng) else return
+
+  var all = copy index.tickets
+  for edit ticket in all {
+    for utility in ticket.notified {
+      received = ticket.starts - 24h * 365 - 1us * (1 << rng.below(60))
+      position = rng.between(0, ticket.responses.size)
+      ticket.responses.insert(position, Response { utility, received })
+    }
+  }
+
+  window = ticks(-3, rng.between(-2, 20))
+  expect Index.of(all).outlook(trench, window) == index.outlook(trench, window)
+}
