@@ -31,8 +31,8 @@ None.
   ticket notified one, wherever it lies and whatever its times, the tickets are refused.
 - Other names have to match exactly, untrimmed and case included. A response from a utility that
   wasn't notified is ignored, even if its name is blank.
-- A response counts from when it was received, and is final. So an interim one, such as "delayed",
-  has to be left out of the ticket.
+- Unless rule 14 ignores it, a response counts from when it was received, and is final. So an interim
+  one, such as "delayed", has to be left out of the ticket.
 - Two tickets with one id, or a polygon whose corners are all on one line, are refused, and then
   there's no answer.
 - A ticket that expires before it starts is accepted, and is never valid.

@@ -106,6 +106,9 @@ with `DuplicateId` if two tickets share an id, or with `BlankUtility` if one not
 
 - **A ticket is valid** from its start until just before its expiry, if it notified at least one
   utility and each one's response has been received by then.
+- **A response from more than 365 days before its ticket starts is ignored,** since some systems export
+  "not yet" as a date such as `1970-01-01T00:00:00Z`. A day is 24 hours, and a response from exactly 365
+  days before still counts. So does any other response from that utility, from when it was received.
 - **A boundary line is inside its ticket,** so a trench along an edge or a seam is covered.
 - **The geometry is exact,** with no floats and no tolerance. Coordinates are decimals of up to nine
   places, within a billion of zero, and crossings are fractions. A coordinate with more places, such
@@ -124,6 +127,8 @@ with `DuplicateId` if two tickets share an id, or with `BlankUtility` if one not
 
 ## Limits
 
+- **A placeholder date that's any later can't be told from a real response.** Unless it's more than 365
+  days before its ticket starts, it counts, and may give cover. Leave such a response out of the file.
 - **Thousands of tickets over one place may be slow.** Every leg is checked against each ticket whose
   bounding rectangle it touches, so 20,000 legs across 20,000 long diagonal strips take over a minute.
 - **A window is slower where tickets overlap deeply,** since it looks at every ticket over each part of
@@ -141,7 +146,7 @@ proved to match those, but that the rest of its report shows them in full is onl
 | Rule | What's proved |
 |-|-|
 | 1. No gap is missed | Your whole path is checked, in order. Each place on it that's outside every valid ticket is within a returned stretch. |
-| 2. Invalid tickets cover nothing | A ticket is valid, and gives cover, just when it has started, hasn't expired, notified somebody and has every response. |
+| 2. Invalid tickets cover nothing | A ticket is valid, and gives cover, just when it has started, hasn't expired, notified somebody and has every response, leaving out those of rule 14. |
 | 3. Tickets cover together | Before its distances are rounded, no length of a stretch is inside a valid ticket. It can only touch that ticket's boundary at single points. |
 | 4. The index changes nothing | The answer is the same, to the last digit, as checking every edge of every ticket. |
 | 5. Distances enclose the stretch | A stretch's two distances enclose all of it and are never equal, at any number of places. Each is the nearest that's sure to enclose it, given that each leg is measured to a billionth of a billionth. |
@@ -153,6 +158,7 @@ proved to match those, but that the rest of its report shows them in full is onl
 | 11. Handovers leave no lapse | There's no lapse while the whole trench is covered, whichever tickets cover it. By rules 3 and 9, a covered part of a trench has none either. |
 | 12. No more places than you asked for | A rounded distance is written with no more places than `--places` allows. That the report rounds every one of its distances is only tested. |
 | 13. Places don't change the verdict | Whatever the places, the exit code is the library's verdict, and the output begins with `COVERED` or `NOT COVERED` to match. |
+| 14. Old responses change nothing | Adding or removing responses from more than 365 days before their ticket starts changes no stretch and no reason, at any moment. By rule 9, that goes for each moment of a window too. |
 
 These are proved too:
 
@@ -189,9 +195,11 @@ These are proved too:
 They compare the index with a scan of every ticket, and with an independent model in exact arithmetic,
 on over 1,700 small, crowded maps. On 500 or more of those, corners are moved by a billionth, so that
 they just miss an edge or the trench. Each stretch's distances are checked to the ninth place, along
-with its tickets and their faults. test/large.py checks the built command on 100,000 tickets, against
-answers worked out in Python, at nine places and at two. test/growth.py checks that long trenches and
-the tickets along them take little longer together than apart.
+with its tickets and their faults. More maps have responses within an hour of the 365-day limit.
+
+test/large.py checks the built command on 100,000 tickets, against answers worked out in Python, at
+nine places and at two. test/growth.py checks that long trenches and the tickets along them take little
+longer together than apart.
 
 A window's whole outlook is compared with checking each of its microseconds in turn, on about 2,000
 crowded maps whose times often tie. test/window.py checks every line for a year on 50,000 tickets, and

@@ -228,7 +228,7 @@ test "a time outside the years 0 to 9999 is printed as the nearest inside them" 
   ticket = Written { starts: "9999-12-31T23:00:00-05:00", expires: "0000-01-01T00:00:00+05:00" }
   faults = "doesn't start until 9999-12-31T23:59:59.999999999Z; expired at 0000-01-01T00:00:00Z"
   with_demo(() => {
-    expect with_tickets([ticket]) == wholly_uncovered("ticket B-1 ({faults})")
+    expect with_tickets([ticket]) == wholly_uncovered("ticket B-1 ({faults}; no response from gas)")
   })
 }
 

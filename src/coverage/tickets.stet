@@ -3,7 +3,8 @@ import time { Timestamp }
 import ./periods { Period }
 import ./polygons { Polygon }
 
-// A utility's final word that it has marked its lines, or has none there.
+// A utility's final word that it has marked its lines, or has none there. It's ignored if it was
+// received more than 365 days before its ticket starts.
 pub data Response { utility: Text, received: Moment }
 
 pub data Ticket {
@@ -129,7 +130,15 @@ pub fn Ticket.faults(self, at: Moment) -> List<Fault> {
 }
 
 fn Ticket.has_heard_from(self, utility: Str, at: Moment) -> Bool {
-  @responses.any(response => response.utility == utility and response.received <= at)
+  @responses.any(response => @counts(response, utility) and response.received <= at)
+}
+
+const max_response_lead = 24h * 365
+
+// Some systems write "not yet" as a date such as 1970-01-01, so a response from too long before the
+// ticket starts is ignored.
+fn Ticket.counts(self, response: Response, utility: Str) -> Bool {
+  response.utility == utility and @starts - response.received <= max_response_lead
 }
 
 // Returns the one period in which the ticket is valid. It's empty if the ticket never is.
@@ -196,7 +205,7 @@ fn Ticket.first_response(self, utility: Str) -> Moment? {
 
   var first: Moment? = none
   for response in @responses {
-    if response.utility == utility { first = min(first else response.received, response.received) }
+    if @counts(response, utility) { first = min(first else response.received, response.received) }
   }
 
   first
