@@ -613,3 +613,25 @@ test "a real response after a placeholder counts from when it was received" with
     expect check_window(morning("01-06")) == CommandResult { exit_code: 1, stdout: "{expected}\n" }
   })
 }
+
+test "a stale copy of a ticket gets no verdict, though its id is padded" with scenarios {
+  stale = block("A-101", 0, 90, "01-04", "01-25")
+  corrected = Written { ..stale, id: "A-101 ", notified: ["gas", "water"] }
+  with_demo(() => {
+    write_files([stale, corrected], road(90))
+    expect check_demo() == refusal("tickets: two tickets have the id A-101 ")
+    expect check_window() == refusal("tickets: two tickets have the id A-101 ")
+  })
+}
+
+test "ids that differ in case or inside are different, and print untrimmed" with scenarios {
+  tickets = [
+    block("A 101", 0, 30, "01-04", "01-25"),
+    Written { ..block("A101 ", 30, 60, "01-04", "01-25"), notified: ["gas", "water"] },
+    block("a101", 60, 90, "01-04", "01-25"),
+  ]
+  with_demo(() => {
+    write_files(tickets, road(90))
+    expect check_demo() == not_covered("90", ["30 to 60: ticket A101  (no response from water)"])
+  })
+}
