@@ -25,6 +25,7 @@ None.
 12. No distance in my report has more decimal places than I asked for.
 13. Asking for fewer places never changes my verdict.
 14. A response dated more than 365 days before its ticket starts never changes my answer.
+15. I never get a verdict from two tickets whose ids differ only by blanks at their ends.
 
 ## Other rules
 - A name is blank if it's empty, or has only spaces, tabs, line feeds and carriage returns. If any

@@ -14,7 +14,7 @@ import ./polygons
 import ./rings { contains, edges, lies_over, spot_at }
 import ./runs { Run, any_run_holds }
 import ./spans { Fraction, Span, any_holds, holds, precedes }
-import ./tickets { names_its_utilities }
+import ./tickets { have_same_id, names_its_utilities }
 import ./tree { Entry, Tree }
 import ./trenches { Place, comes_before }
 
@@ -92,6 +92,8 @@ pub BlankUtility is Shown {
 pub type Index { tickets: List<Ticket>, outlines: List<Outline>, tree: Tree }
   // Only an index gives a verdict, so there's none for tickets of which one notified a blank name.
   claim every ticket in @tickets { names_its_utilities(ticket) }
+  // Nor is there one for tickets of which two have the same id, however it's padded.
+  claim has_distinct_ids(@tickets)
   claim @outlines.size == @tickets.size
   claim every number, ticket in @tickets { @outlines[number].fits(ticket.area.corners) }
   claim @tree.is_sound()
@@ -107,7 +109,7 @@ pub type Index { tickets: List<Ticket>, outlines: List<Outline>, tree: Tree }
 
 spec fn has_distinct_ids(all: [Ticket]) -> Bool {
   every j in 0..all.size {
-    every i in 0..j { all[i].id != all[j].id }
+    every i in 0..j { not have_same_id(all[i], all[j]) }
   }
 }
 

@@ -80,6 +80,34 @@ test "two tickets with one id are refused" {
   expect Index.of([valid("A", notched()), expired("A", notched())]) fails DuplicateId { id: "A" }
 }
 
+type Blank = Char where it is ' ' | '\t' | '\n' | '\r'
+
+data Padding { before: List<Blank>, after: List<Blank> }
+
+fn Padding.around(self, id: Str) -> Text {
+  @before.map(blank => "{blank}").join("") + id + @after.map(blank => "{blank}").join("")
+}
+
+test "ids that differ only by blanks at their ends are refused, whatever the place and time" (
+  stem: Text,
+  first: Padding,
+  second: Padding,
+) {
+  id = second.around(stem)
+  all = [
+    valid(first.around(stem), notched()),
+    valid("not {stem}.", notched()),
+    expired(id, rectangle((50, 50), (60, 60))),
+  ]
+  expect Index.of(all) fails DuplicateId { id }
+}
+
+test "any other difference makes two ids, and they're kept as they were given" {
+  other = each("a 1", "A1", "A  1", "A\t1", "A 1\u{b}", "\u{c}A 1", "A 1\u{a0}", "\u{0}A 1")
+  ids: List<Text> = [" A 1\n", "\t{other} "]
+  expect Index.of(ids.map(id => valid(id, notched()))).tickets.map(ticket => ticket.id) == ids
+}
+
 test "a blank name is refused, wherever it is among the tickets and their names" {
   var all = ["A", "B", "C"].map(id => valid(id, notched()))
   number = each(0..3)

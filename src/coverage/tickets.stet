@@ -42,6 +42,12 @@ pub spec fn names_its_utilities(ticket: Ticket) -> Bool {
   }
 }
 
+// The ids are equal, but for any of those four characters at their ends.
+pub spec fn have_same_id(a: Ticket, b: Ticket) -> Bool {
+  padding = ascii_set(" \t\n\r")
+  a.id.bytes.trim_chars(padding) == b.id.bytes.trim_chars(padding)
+}
+
 const blanks = ascii_set(" \t\n\r")
 
 internal fn Ticket.notified_blank_name(self) -> Bool {
