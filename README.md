@@ -109,6 +109,9 @@ with `DuplicateId` if two tickets share an id, or with `BlankUtility` if one not
 - **A response from more than 365 days before its ticket starts is ignored,** since some systems export
   "not yet" as a date such as `1970-01-01T00:00:00Z`. A day is 24 hours, and a response from exactly 365
   days before still counts. So does any other response from that utility, from when it was received.
+- **Two ids are the same** if they're equal once spaces, tabs, line feeds and carriage returns are taken
+  off both ends. Such tickets are refused, wherever they lie and whatever their times. Any other
+  difference, such as case, makes two ids, and an id is never trimmed in an answer.
 - **A boundary line is inside its ticket,** so a trench along an edge or a seam is covered.
 - **The geometry is exact,** with no floats and no tolerance. Coordinates are decimals of up to nine
   places, within a billion of zero, and crossings are fractions. A coordinate with more places, such
@@ -159,6 +162,7 @@ proved to match those, but that the rest of its report shows them in full is onl
 | 12. No more places than you asked for | A rounded distance is written with no more places than `--places` allows. That the report rounds every one of its distances is only tested. |
 | 13. Places don't change the verdict | Whatever the places, the exit code is the library's verdict, and the output begins with `COVERED` or `NOT COVERED` to match. |
 | 14. Old responses change nothing | Adding or removing responses from more than 365 days before their ticket starts changes no stretch and no reason, at any moment. By rule 9, that goes for each moment of a window too. |
+| 15. A padded copy gets no verdict | No index holds two tickets whose ids are equal but for spaces, tabs, line feeds and carriage returns at their ends. |
 
 These are proved too:
 
@@ -166,8 +170,8 @@ These are proved too:
 - **A renewal** is given just when the window's last moment is covered. Some of the trench is uncovered
   at the time to renew. The tickets named are just those that covered that part a microsecond before,
   once each and in the order given.
-- **The library refuses tickets** just when two share an id or one notified a blank name. For a blank
-  name, it gives that ticket's id.
+- **The library refuses tickets** just when two share an id, as rule 15 has it, or one notified a blank
+  name. For a blank name, it gives that ticket's id.
 - **It refuses a polygon** just when all its corners are on one line, and **a window** just when its end
   isn't later than its start. It says that **a trench** has no length just when all its points are the
   same.

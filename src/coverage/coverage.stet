@@ -114,7 +114,8 @@ spec fn has_distinct_ids(all: [Ticket]) -> Bool {
 }
 
 // Two tickets with one id are refused, since a stale copy could cover what the real one doesn't.
-// So is a ticket that notified a blank name, wherever it lies and whatever its times.
+// Spaces, tabs, line feeds and carriage returns at an id's ends don't make it another id. A ticket
+// that notified a blank name is refused too, wherever it lies and whatever its times.
 pub fn Index.of(take all: List<Ticket>) -> Index fails DuplicateId | BlankUtility {
   claim if succeeds { identical(result.tickets, old all) }
   claim succeeds
@@ -128,19 +129,19 @@ pub fn Index.of(take all: List<Ticket>) -> Index fails DuplicateId | BlankUtilit
   var ids = Set<Text>(), entries = List<Entry>()
   for number, ticket in all {
     invariant every id in ids {
-      any i in 0..number { all[i].id == id }
+      any i in 0..number { all[i].trimmed_id() == id }
     }
 
-    invariant every i in 0..number { ids.has(all[i].id) }
+    invariant every i in 0..number { ids.has(all[i].trimmed_id()) }
     invariant has_distinct_ids(all[..number])  // So there's no duplicate if the loop finishes.
     invariant entries.size == number
     invariant every i, entry in entries {
       entry.number == i and surrounds(entry.bounds, all[i].area.corners)
     }
 
-    if ids.has(ticket.id) { fail DuplicateId { id: ticket.id } }
+    if ids.has(ticket.trimmed_id()) { fail DuplicateId { id: ticket.id } }
     if ticket.notified_blank_name() { fail BlankUtility { id: ticket.id } }
-    ids.add(ticket.id)
+    ids.add(ticket.trimmed_id())
     entries.push(Entry { bounds: Bounds.around(ticket.area.corners), number })
   }
 

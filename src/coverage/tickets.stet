@@ -56,6 +56,13 @@ internal fn Ticket.notified_blank_name(self) -> Bool {
   @notified.any(name => name.bytes.all(byte => blanks.has(byte)))
 }
 
+// Two tickets have the same id just when these are equal.
+internal fn Ticket.trimmed_id(self) -> Str {
+  claim result.bytes == @id.bytes.trim_chars(ascii_set(" \t\n\r"))
+
+  @id.trim_chars(blanks)
+}
+
 // The response was received more than 365 days before the ticket starts.
 spec fn is_too_old(response: Response, ticket: Ticket) -> Bool {
   ticket.starts - response.received > 24h * 365
