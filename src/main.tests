@@ -635,3 +635,40 @@ test "ids that differ in case or inside are different, and print untrimmed" with
     expect check_demo() == not_covered("90", ["30 to 60: ticket A101  (no response from water)"])
   })
 }
+
+fn expect_repeat_refused(option: Str, options: Str) {
+  answer = run_command("tickets trench {options}")
+  expect answer.exit_code == 2 and answer.stdout == ""
+  expect answer.stderr.contains("{option} was given twice")
+}
+
+test "an option that's given twice gets no verdict" with scenarios {
+  at = "--at 2027-01-06T08:00:00Z"
+  with_demo(() => {
+    write_files([block("A-101", 0, 90, "01-04", "01-25")], road(90))
+    expect_repeat_refused("--at", "--at 2027-03-01T00:00:00Z {at}")
+    expect_repeat_refused(
+      "--until",
+      "{at} --until=2027-03-01T00:00:00Z --until 2027-01-20T00:00:00Z",
+    )
+    expect_repeat_refused("--places", "--places 2 {at} --places 2")
+    expect_repeat_refused("--places", "{at} --places 10 --places 2")
+  })
+}
+
+test "that holds for each option, in either spelling, even with equal values" with scenarios {
+  options: List<(Text, Text)> = [
+    ("--at", morning("01-06")),
+    ("--until", morning("01-07")),
+    ("--places", "9"),
+  ]
+  (first, second) = (each(" ", "="), each(" ", "="))
+  once = options.map(((option, value)) => "{option}{first}{value}").join(" ")
+  with_demo(() => {
+    write_files([Written {}])
+    expect run_command("tickets trench {once}").exit_code == 0
+    for (option, value) in options {
+      expect_repeat_refused(option, "{once} {option}{second}{value}")
+    }
+  })
+}
