@@ -26,6 +26,7 @@ None.
 13. Asking for fewer places never changes my verdict.
 14. A response dated more than 365 days before its ticket starts never changes my answer.
 15. I never get a verdict from two tickets whose ids differ only by blanks at their ends.
+16. I never get a verdict if I gave an option twice.
 
 ## Other rules
 - A name is blank if it's empty, or has only spaces, tabs, line feeds and carriage returns. If any

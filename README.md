@@ -18,7 +18,7 @@ NOT COVERED at 2027-01-06T08:00:00Z (trench length 90)
 ```
 
 Without `--at`, the time is now. It exits with 0 if the trench is covered, 1 if it isn't, 2 for bad
-input and 3 if its output was lost.
+input and 3 if its output was lost. Giving an option more than once is bad input, even with equal values.
 
 The trench file is a list of points, such as `[[0, 10], [60, 10], [60, 40]]`. The tickets file is a
 list like [demo/tickets.json](demo/tickets.json), with RFC 3339 times. Every field there is required,
@@ -190,9 +190,10 @@ These are proved too:
   proved never to overflow. Other arithmetic and indexes are checked at run time wherever they aren't
   proved, so a fault there would be a panic and not a wrong answer. A check isn't proved to end, or to
   be fast.
-- **Only tested:** decoding the JSON and the command line, the words and numbers as they're printed
-  (beyond rules 12 and 13), the trench's total length, noticing that a read or a print failed, the other
-  exit codes, refusing a trench for being too long, and that the command doesn't refuse good files.
+- **Only tested:** decoding the JSON and the command line, refusing an option that's given twice
+  (rule 16), the words and numbers as they're printed (beyond rules 12 and 13), the trench's total
+  length, noticing that a read or a print failed, the other exit codes, refusing a trench for being too
+  long, and that the command doesn't refuse good files.
 
 ### The tests
 

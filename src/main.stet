@@ -136,7 +136,7 @@ fn main() -> u8 {
     last cli.read<Options> returned given and identical(options, given)
   }
 
-  options = cli.read<Options>("digcheck") catch e { return cli.report(e) }
+  options = cli.read<Options>("digcheck", reject_repeats: true) catch e { return cli.report(e) }
   outcome = run(options) catch e {
     return io.report(e.outcome.exit_code, "digcheck: {system.unquoted_line(e.message)}")
   }
