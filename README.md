@@ -124,6 +124,8 @@ with `DuplicateId` if two tickets share an id, or with `BlankUtility` if one not
   whose rectangles it touches. Reading 100,000 tickets and checking a trench across them took 0.2 s
   and 110 MB, and a million took 2 s and 1 GB. A trench of 100,000 legs in a ticket of 200,000
   corners took 0.2 s.
+- **Long, thin tickets** get a branch of the tree for each rough shape, which is halved to suit it. So
+  100,000 parallel strips with a leg in each took 0.3 s, along either axis, in map order or shuffled.
 - **For a window,** the trench is cut once, wherever the tickets over it change, and each part is
   followed through the times of just its own tickets. A year on a row of 50,000 tickets, all with
   different times, took 0.9 s and 100 MB, and on a row of a million it took 16 s and 1.6 GB.
@@ -204,7 +206,8 @@ with its tickets and their faults. More maps have responses within an hour of th
 
 test/large.py checks the built command on 100,000 tickets, against answers worked out in Python, at
 nine places and at two. test/growth.py checks that long trenches and the tickets along them take little
-longer together than apart.
+longer together than apart. test/order.py checks that 100,000 long strips take little longer shuffled
+than in map order, and drawn stacks of strips check that a search skips most of them.
 
 A window's whole outlook is compared with checking each of its microseconds in turn, on about 2,000
 crowded maps whose times often tie. test/window.py checks every line for a year on 50,000 tickets, and

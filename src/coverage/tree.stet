@@ -1,6 +1,6 @@
 // A bounding volume hierarchy, which finds the rectangles that a segment touches.
 import ./bounds { Bounds, encloses, touches_outer }
-import ./plane { Segment }
+import ./plane { Segment, Vector }
 
 const max_leaf_size = 8
 
@@ -23,22 +23,52 @@ pub spec fn Tree.is_sound(self) -> Bool {
   }
 }
 
-// Halves the entries across their longer side, so the depth is logarithmic however they lie.
+// Each shape of entry gets a branch of its own. A branch that mixed wide entries with tall ones
+// would be mostly empty ground, and a search couldn't skip it.
 pub fn Tree.of(take entries: List<Entry>) -> Tree {
   claim every entry: Entry { result.has(entry) == (old entries).has(entry) }
   claim result.is_sound()
 
   if entries.size <= max_leaf_size { return :leaf(entries) }
 
+  shape = entries[0].shape()
+  others = entries.filter(entry => entry.shape() != shape)
+  if others.is_empty() { return halve(entries, shape) }
+
   whole = bounds_of(entries)
-  size = whole.low.step_to(whole.high)
+  entries.retain(entry => entry.shape() == shape)
+  :branch(whole, halve(entries, shape), Tree.of(others))
+}
+
+// Returns the entry's rough proportions, such as 256 by 1. Most tickets are 1 by 1.
+fn Entry.shape(self) -> Vector {
+  size = @bounds.low.step_to(@bounds.high)
+  Vector { x: times_longer(size.x, size.y), y: times_longer(size.y, size.x) }
+}
+
+// Returns how many times longer one side is than another, rounded down to a power of 16, or else 1.
+fn times_longer(side: Int, other: Int) -> Int {
+  if side / 16 > other { 16 * times_longer(side / 16, other) } else { 1 }
+}
+
+// Halves the entries across their longer side, so the depth is logarithmic however they lie. Sides
+// are measured against the entries' shape, since a stack of long strips can be wider than it's tall
+// and still only come apart into a top and a bottom.
+fn halve(take entries: List<Entry>, shape: Vector) -> Tree {
+  claim every entry: Entry { result.has(entry) == (old entries).has(entry) }
+  claim result.is_sound()
+
+  if entries.size <= max_leaf_size { return :leaf(entries) }
+
+  whole = bounds_of(entries)
+  is_wide = whole.low.step_to(whole.high).cross(shape) >= 0
   entries.sort_by_int(entry => {
     Bounds { low, high } = entry.bounds
-    if size.x >= size.y { low.x.units + high.x.units } else { low.y.units + high.y.units }
+    if is_wide { low.x.units + high.x.units } else { low.y.units + high.y.units }
   })
 
   second_half = entries.split_off(entries.size / 2)
-  :branch(whole, Tree.of(entries), Tree.of(second_half))
+  :branch(whole, halve(entries, shape), halve(second_half, shape))
 }
 
 fn bounds_of(entries: [Entry]) -> Bounds {
