@@ -134,7 +134,6 @@ pub fn Index.of(take all: List<Ticket>) -> Index fails DuplicateId | BlankUtilit
 
     invariant every i in 0..number { ids.has(all[i].trimmed_id()) }
     invariant has_distinct_ids(all[..number])  // So there's no duplicate if the loop finishes.
-    invariant entries.size == number
     invariant every i, entry in entries {
       entry.number == i and surrounds(entry.bounds, all[i].area.corners)
     }

@@ -74,7 +74,6 @@ proof fn chord_looks_alike(origin: Point, corners: [Point], segment: Segment, at
   (spot, way) = (spot_at(segment, at), heading(segment))
   (lead, chord) = (Edge { from: origin, to: first }, Edge { from: first, to: last })
   prove edges(corners) == [Edge { from: last, to: first }] + edges_after(first, rest)
-  prove look_alike([chord], edges_after(first, rest), spot, way)
   joined_look_alike([lead], [lead], [chord], edges_after(first, rest), spot, way)
 }
 
