@@ -36,7 +36,7 @@ None.
 - Unless rule 14 ignores it, a response counts from when it was received, and is final. So an interim
   one, such as "delayed", has to be left out of the ticket.
 - Two tickets with one id, or a polygon whose corners are all on one line, are refused, and then
-  there's no answer.
+  there's no answer. The id that's named is the later ticket's, with any padding that it has.
 - A ticket that expires before it starts is accepted, and is never valid.
 - A polygon is one ring, in either direction, which may repeat its first corner at the end. If the
   ring crosses itself, ground that it goes around an even number of times is outside.

@@ -132,8 +132,8 @@ with `DuplicateId` if two tickets share an id, or with `BlankUtility` if one not
 
 ## Limits
 
-- **A placeholder date that's any later can't be told from a real response.** Unless it's more than 365
-  days before its ticket starts, it counts, and may give cover. Leave such a response out of the file.
+- **A placeholder date is only ignored if it's more than 365 days before its ticket starts.** One that's
+  any later can't be told from a real response, and may give cover, so leave it out of the file.
 - **Thousands of tickets over one place may be slow.** Every leg is checked against each ticket whose
   bounding rectangle it touches, so 20,000 legs across 20,000 long diagonal strips take over a minute.
 - **A window is slower where tickets overlap deeply,** since it looks at every ticket over each part of
@@ -211,7 +211,8 @@ than in map order, and drawn stacks of strips check that a search skips most of 
 
 A window's whole outlook is compared with checking each of its microseconds in turn, on about 2,000
 crowded maps whose times often tie. test/window.py checks every line for a year on 50,000 tickets, and
-that it takes at most 20 times as long as one moment.
+that it takes at most 20 times as long as one moment. Adding responses that are too old to count has to
+leave a drawn map's whole outlook as it was.
 
 Drawn tickets and trenches are written as JSON, and have to read back just as the library would take
 them directly. Drawn coordinates, with and without exponents, have to be refused just when they break
