@@ -150,21 +150,17 @@ proved to match those, but that the rest of its report shows them in full is onl
 
 | Rule | What's proved |
 |-|-|
-| 1. No gap is missed | Your whole path is checked, in order. Each place on it that's outside every valid ticket is within a returned stretch. |
-| 2. Invalid tickets cover nothing | A ticket is valid, and gives cover, just when it has started, hasn't expired, notified somebody and has every response, leaving out those of rule 14. |
-| 3. Tickets cover together | Before its distances are rounded, no length of a stretch is inside a valid ticket. It can only touch that ticket's boundary at single points. |
+| 1. No gap is missed | Your whole path is checked, in order. Each place on it that's outside every valid ticket is within a returned stretch. Every place on the trench is inside a valid ticket at every moment of a window with no lapse, of each covered period, and from the window's end until the time to renew. |
+| 2. Invalid tickets cover nothing | A ticket is valid, and gives cover, just when it has started, hasn't expired, notified somebody and has every response, leaving out those of rule 11. |
+| 3. Tickets cover together | Before its distances are rounded, no length of a stretch is inside a valid ticket. It can only touch that ticket's boundary at single points. There's no lapse while the whole trench is covered, whichever tickets cover it. By rule 9, a covered part of a trench has none either. |
 | 4. The index changes nothing | The answer is the same, to the last digit, as checking every edge of every ticket. |
 | 5. Distances enclose the stretch | A stretch's two distances enclose all of it and are never equal, at any number of places. Each is the nearest that's sure to enclose it, given that each leg is measured to a billionth of a billionth. |
 | 6. Reasons are right | All along a stretch, the tickets over it are just those that it names, in the order given, each with all of its faults and no others. Stretches are in order, and two that adjoin have different tickets. |
-| 7. A blank name gets no verdict | No index holds a ticket that notified a blank name. Blank means empty, or only plain spaces, tabs, line feeds and carriage returns, so a no-break space counts as a name. |
+| 7. A blank name or a repeated id gets no verdict | No index holds a ticket that notified a blank name. Blank means empty, or only plain spaces, tabs, line feeds and carriage returns, so a no-break space counts as a name. No index holds two tickets whose ids are equal but for spaces, tabs, line feeds and carriage returns at their ends. |
 | 8. Your files are judged, at your time | The library gets just the tickets and the points that were decoded from the two named files, in order, with no field changed. It's asked about the time of `--at`, to the microsecond, or else the clock's. A window runs from that time to that of `--until`. The decoding itself is only tested. |
 | 9. Lapses match each moment | At every moment of a window, the lapses that hold have each stretch that a check then gives, and no other. Each lapse is within the window and couldn't be longer at either end, and they're in order of when they begin. The order of those that begin together, and that none is listed twice, are only tested. |
-| 10. No false assurance | Every place on the trench is inside a valid ticket at every moment of a window with no lapse, of each covered period, and from the window's end until the time to renew. |
-| 11. Handovers leave no lapse | There's no lapse while the whole trench is covered, whichever tickets cover it. By rules 3 and 9, a covered part of a trench has none either. |
-| 12. No more places than you asked for | A rounded distance is written with no more places than `--places` allows. That the report rounds every one of its distances is only tested. |
-| 13. Places don't change the verdict | Whatever the places, the exit code is the library's verdict, and the output begins with `COVERED` or `NOT COVERED` to match. |
-| 14. Old responses change nothing | Adding or removing responses from more than 365 days before their ticket starts changes no stretch and no reason, at any moment. By rule 9, that goes for each moment of a window too. |
-| 15. A padded copy gets no verdict | No index holds two tickets whose ids are equal but for spaces, tabs, line feeds and carriage returns at their ends. |
+| 10. Places only change the numbers | A rounded distance is written with no more places than `--places` allows. That the report rounds every one of its distances is only tested. Whatever the places, the exit code is the library's verdict, and the output begins with `COVERED` or `NOT COVERED` to match. |
+| 11. Old responses change nothing | Adding or removing responses from more than 365 days before their ticket starts changes no stretch and no reason, at any moment. By rule 9, that goes for each moment of a window too. |
 
 These are proved too:
 
@@ -172,7 +168,7 @@ These are proved too:
 - **A renewal** is given just when the window's last moment is covered. Some of the trench is uncovered
   at the time to renew. The tickets named are just those that covered that part a microsecond before,
   once each and in the order given.
-- **The library refuses tickets** just when two share an id, as rule 15 has it, or one notified a blank
+- **The library refuses tickets** just when two share an id, as rule 7 has it, or one notified a blank
   name. For a blank name, it gives that ticket's id.
 - **It refuses a polygon** just when all its corners are on one line, and **a window** just when its end
   isn't later than its start. It says that **a trench** has no length just when all its points are the
@@ -193,7 +189,7 @@ These are proved too:
   proved, so a fault there would be a panic and not a wrong answer. A check isn't proved to end, or to
   be fast.
 - **Only tested:** decoding the JSON and the command line, refusing an option that's given twice
-  (rule 16), the words and numbers as they're printed (beyond rules 12 and 13), the trench's total
+  (rule 12), the words and numbers as they're printed (beyond rule 10), the trench's total
   length, noticing that a read or a print failed, the other exit codes, refusing a trench for being too
   long, and that the command doesn't refuse good files.
 
