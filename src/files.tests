@@ -1,4 +1,5 @@
 import time { Timestamp }
+import ./written { Written, demo_tickets, demo_trench, path_json, tickets_json }
 
 // This is narrow enough for any i32, times such a power of ten, to fit in an i128 as billionths.
 type Exponent = Int where -28 <= it <= 19
@@ -32,11 +33,7 @@ fn expect_fair_complaints(digits: i32, exponent: Exponent) {
 
   for number in spellings(digits, exponent) {
     ring = "[[0, 0], [40, {number}], [0, 20]]"
-    tickets = """
-      [\{"id": "A", "polygon": {ring}, "notified": [], "responses": [],
-      "starts": "2027-01-04T08:00:00Z", "expires": "2027-01-25T08:00:00Z"}]
-      """
-
+    tickets = tickets_json([Written { polygon: ring, notified: [], responses: [] }])
     for (position, said) in [
       (`"[1][1]"`, complaint(() => { _ = parse_trench(ring) })),
       (`"[0].polygon[1][1]"`, complaint(() => { _ = parse_tickets(tickets) })),
@@ -57,16 +54,10 @@ test "a coordinate is refused just if it breaks a limit, and is told which" (
   expect_fair_complaints(digits, exponent)
 }
 
-test "that holds on both sides of each limit, at every power of ten" {
+test "a coordinate is judged rightly on both sides of each limit, at every power of ten" {
   digits: i32 = each(0, 1, -15, 1_000_000_000, -1_000_000_001)
   for exponent in -28..=19 { expect_fair_complaints(digits, exponent) }
 }
-
-fn json_list<T>(items: [T], write: fn(T) -> Text) -> Text {
-  "[" + items.map(item => write(item)).join(", ") + "]"
-}
-
-fn path_json(path: [Point]) -> Text { json_list(path, point => "[{point.x}, {point.y}]") }
 
 // Microseconds from 1970, within the years 0 to 9999.
 type Micros = Int where -62_167_219_200_000_000 <= it < 253_402_300_800_000_000
@@ -75,8 +66,7 @@ fn moment(micros: Micros) -> Moment { Moment.epoch() + 1us * micros }
 
 fn time_text(micros: Micros) -> Text { "{Timestamp.of(moment(micros))}" }
 
-// Any ticket that a file can hold. It's written out by hand, so that a slip in TicketEntry can't
-// change both sides of the test.
+// Any ticket that a file can hold.
 data Drawn {
   id: Text,
   corners: List<Point>,
@@ -86,16 +76,15 @@ data Drawn {
   responses: List<(Text, Micros)>,
 }
 
-fn Drawn.to_json(self) -> Text {
-  responses = json_list(@responses, ((utility, received)) => {
-    json.object().put("utility", utility).put("received", time_text(received)).finish()
-  })
-
-  """
-    \{"id": {json.quote(@id)}, "polygon": {path_json(@corners)},
-    "starts": "{time_text(@starts)}", "expires": "{time_text(@expires)}",
-    "notified": {json.encode(@notified)}, "responses": {responses}}
-    """
+fn Drawn.written(self) -> Written {
+  Written {
+    id: @id,
+    polygon: path_json(@corners),
+    starts: time_text(@starts),
+    expires: time_text(@expires),
+    notified: @notified,
+    responses: @responses.map(((utility, at)) => (utility, time_text(at))),
+  }
 }
 
 fn Drawn.ticket(self) -> Ticket {
@@ -113,7 +102,7 @@ test "a file's tickets are indexed, or refused, as if given to the library" (all
   var kept = List<Drawn>()
   for next in all {
     kept.push(next)
-    source = json_list(kept, drawn => drawn.to_json())
+    source = tickets_json(kept.map(drawn => drawn.written()))
     expected = Index.of(kept.map(drawn => drawn.ticket())) catch e {
       expect complaint(() => { _ = parse_tickets(source) }) == "{e}"
       _ = kept.pop()  // Otherwise nearly every long list would only test a refusal.
@@ -131,4 +120,13 @@ test "a file's trench is built, or refused, as if given to the library" (path: L
   }
 
   expect parse_trench(path_json(path)) == expected
+}
+
+test "a damaged file is read or refused, with no panic" (position: u16, new_byte: u8?) {
+  var source = copy demo_tickets
+  at = Int(position) % source.size
+  if new_byte is some(byte) { source[at] = byte } else { source.truncate(at) }
+  index = parse_tickets(source) catch _ { return }
+  stretches = index.uncovered(parse_trench(demo_trench), Moment.epoch())
+  expect stretches.all(stretch => 0 <= stretch.from < stretch.to <= 90)
 }

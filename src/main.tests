@@ -1,10 +1,7 @@
 // These tests run the real main on a simulated machine.
-import json
 import time { Timestamp }
 import server/scenarios { CommandResult, run_command, start_command, write_file }
-
-const demo_tickets: [u8] = embed "../demo/tickets.json"
-const demo_trench: [u8] = embed "../demo/trench.json"
+import ./written { Written, answers, demo_tickets, demo_trench, morning, road, tickets_json }
 
 fn with_demo(scene: fn()) {
   scenarios.run(main, autostart: false, () => {
@@ -30,36 +27,8 @@ fn refusal(message: Str) -> CommandResult {
   CommandResult { exit_code: 2, stderr: "digcheck: {message}\n" }
 }
 
-// A ticket as its file has it. With the defaults, it's valid at the time that the demo is checked.
-data Written {
-  id: Text = "B-1",
-  polygon: Text = "[[0, 0], [40, 0], [40, 20], [0, 20]]",
-  starts: Text = "2027-01-04T08:00:00Z",
-  expires: Text = "2027-01-25T08:00:00Z",
-  notified: List<Text> = ["gas"],
-  responses: List<(Text, Text)> = answers(["gas"]),
-}
-
-fn answers(utilities: [Text]) -> List<(Text, Text)> {
-  utilities.map(utility => (utility, "2027-01-02T10:00:00Z"))
-}
-
-fn Written.to_json(self) -> Text {
-  responses = @responses.map(((utility, received)) => {
-    json.object().put("utility", utility).put("received", received).finish()
-  })
-
-  """
-    \{"id": {json.quote(@id)}, "polygon": {@polygon},
-    "starts": "{@starts}", "expires": "{@expires}",
-    "notified": {json.encode(@notified)}, "responses": {json_list(responses)}}
-    """
-}
-
-fn json_list(items: [Text]) -> Text { "[" + items.join(", ") + "]" }
-
 fn write_files(tickets: [Written], trench: Str = "[[0, 5], [30, 5]]") {
-  write_file("tickets", json_list(tickets.map(ticket => ticket.to_json())))
+  write_file("tickets", tickets_json(tickets))
   write_file("trench", trench)
 }
 
@@ -238,15 +207,6 @@ test "a ticket's id can't add a line to the report" with scenarios {
   })
 }
 
-test "a damaged file is read or refused, with no panic" (position: u16, new_byte: u8?) {
-  var source = copy demo_tickets
-  at = Int(position) % source.size
-  if new_byte is some(byte) { source[at] = byte } else { source.truncate(at) }
-  index = files.parse_tickets(source) catch _ { return }
-  stretches = index.uncovered(files.parse_trench(demo_trench), Moment.epoch())
-  expect stretches.all(stretch => 0 <= stretch.from < stretch.to <= 90)
-}
-
 test "a reader that goes away ends the tool with 141" with scenarios {
   with_demo(() => {
     process = start_command("tickets trench")
@@ -255,16 +215,11 @@ test "a reader that goes away ends the tool with 141" with scenarios {
   })
 }
 
-// Returns 8 o'clock on a day of 2027, which is given as in "01-31".
-fn morning(day: Str) -> Text { "2027-{day}T08:00:00Z" }
-
 // Returns a ticket across a road that runs east, for these days.
 fn block(id: Str, west: Int, east: Int, starts: Str, expires: Str) -> Written {
   polygon = "[[{west}, 0], [{east}, 0], [{east}, 20], [{west}, 20]]"
   Written { id, polygon, starts: morning(starts), expires: morning(expires) }
 }
-
-fn road(length: Int) -> Text { "[[0, 10], [{length}, 10]]" }
 
 fn check_window(
   at: Str = "2027-01-11T08:00:00Z",
