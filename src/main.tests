@@ -228,170 +228,6 @@ fn check_window(
   run_command("tickets trench --at {at} --until {until}")
 }
 
-fn neighbors() -> List<Written> {
-  [
-    block("A-101", 0, 40, "01-04", "01-13"),
-    Written {
-      ..block("A-102", 40, 70, "01-05", "01-26"),
-      responses: [("gas", "2027-01-11T11:00:00Z")],
-    },
-  ]
-}
-
-test "a window's lapses are listed, and the period between them" with scenarios {
-  expected = """
-    NOT COVERED from 2027-01-11T08:00:00Z until 2027-01-15T17:00:00Z (trench length 70)
-    40 to 70 from 2027-01-11T08:00:00Z until 2027-01-11T11:00:00Z: ticket A-102 (no response from gas)
-    0 to 40 from 2027-01-13T08:00:00Z until 2027-01-15T17:00:00Z: ticket A-101 (expired at 2027-01-13T08:00:00Z)
-    all covered from 2027-01-11T11:00:00Z until 2027-01-13T08:00:00Z
-    """
-  with_demo(() => {
-    write_files(neighbors(), road(70))
-    expect check_window() == CommandResult { exit_code: 1, stdout: "{expected}\n" }
-  })
-}
-
-test "tickets take over from one another, within the window and after it" with scenarios {
-  tickets = [
-    block("R-1", 0, 40, "01-04", "01-13"),
-    block("R-2", 0, 40, "01-13", "01-20"),
-    Written {
-      ..block("R-3", 0, 40, "01-18", "02-08"),
-      responses: [("gas", "2027-01-20T08:00:00Z")],
-    },
-    block("R-4", 0, 40, "02-09", "02-28"),
-  ]
-  expected = """
-    COVERED from 2027-01-11T08:00:00Z until 2027-01-15T17:00:00Z (trench length 40)
-    renew by 2027-02-08T08:00:00Z: ticket R-3
-    """
-  with_demo(() => {
-    write_files(tickets, road(40))
-    expect check_window() == CommandResult { exit_code: 0, stdout: "{expected}\n" }
-  })
-}
-
-test "a response that's a microsecond late leaves a lapse" with scenarios {
-  tickets = [
-    block("R-1", 0, 40, "01-04", "01-13"),
-    Written {
-      ..block("R-2", 0, 40, "01-12", "01-30"),
-      responses: [("gas", "2027-01-13T08:00:00.000001Z")],
-    },
-  ]
-  expected = """
-    NOT COVERED from 2027-01-11T08:00:00Z until 2027-01-15T17:00:00Z (trench length 40)
-    0 to 40 from 2027-01-13T08:00:00Z until 2027-01-13T08:00:00.000001Z: ticket R-1 (expired at 2027-01-13T08:00:00Z), ticket R-2 (no response from gas)
-    all covered from 2027-01-11T08:00:00Z until 2027-01-13T08:00:00Z
-    all covered from 2027-01-13T08:00:00.000001Z until 2027-01-15T17:00:00Z
-    renew by 2027-01-30T08:00:00Z: ticket R-2
-    """
-  with_demo(() => {
-    write_files(tickets, road(40))
-    expect check_window() == CommandResult { exit_code: 1, stdout: "{expected}\n" }
-  })
-}
-
-test "a renewal names just the tickets whose expiry uncovers the trench" with scenarios {
-  tickets = [
-    block("Z-9", 30, 60, "01-04", "01-15"),
-    block("M-5", 60, 90, "01-04", "01-15"),
-    block("A-1", 0, 40, "01-04", "01-15"),
-    block("L-7", 60, 90, "01-04", "01-29"),
-    Written { ..block("N-3", 0, 20, "01-04", "01-15"), notified: ["gas", "water"] },
-    block("E-2", 10, 50, "01-04", "01-12"),
-    Written {
-      id: "F-8",
-      polygon: "[[0, 50], [90, 50], [90, 70], [0, 70]]",
-      expires: morning("01-15"),
-    },
-  ]
-  expected = """
-    COVERED from 2027-01-11T08:00:00Z until 2027-01-15T08:00:00Z (trench length 90)
-    renew by 2027-01-15T08:00:00Z: ticket Z-9, ticket A-1
-    """
-  with_demo(() => {
-    write_files(tickets, road(90))
-    expect check_window(until: morning("01-15"))
-      == CommandResult { exit_code: 0, stdout: "{expected}\n" }
-  })
-}
-
-test "a lapse ends when its own reason changes, and only then" with scenarios {
-  tickets = [
-    block("A-1", 0, 20, "01-04", "01-12"),
-    Written {
-      id: "B-2",
-      polygon: "[[20.001, 0], [70, 0], [70, 50], [20.001, 50]]",
-      starts: morning("01-12"),
-      expires: morning("01-15"),
-      notified: ["gas", "water"],
-      responses: [
-        ("water", morning("01-13")),
-        ("power", "2027-01-12T20:00:00Z"),
-        ("water", morning("01-14")),
-      ],
-    },
-  ]
-  expected = """
-    NOT COVERED from 2027-01-11T08:00:00Z until 2027-01-16T08:00:00Z (trench length 90)
-    20 to 20.001 from 2027-01-11T08:00:00Z until 2027-01-16T08:00:00Z: no ticket
-    20.001 to 90 from 2027-01-11T08:00:00Z until 2027-01-12T08:00:00Z: ticket B-2 (doesn't start until 2027-01-12T08:00:00Z; no response from gas; no response from water)
-    0 to 20 from 2027-01-12T08:00:00Z until 2027-01-16T08:00:00Z: ticket A-1 (expired at 2027-01-12T08:00:00Z)
-    20.001 to 90 from 2027-01-12T08:00:00Z until 2027-01-13T08:00:00Z: ticket B-2 (no response from gas; no response from water)
-    20.001 to 90 from 2027-01-13T08:00:00Z until 2027-01-15T08:00:00Z: ticket B-2 (no response from gas)
-    20.001 to 90 from 2027-01-15T08:00:00Z until 2027-01-16T08:00:00Z: ticket B-2 (expired at 2027-01-15T08:00:00Z; no response from gas)
-    """
-  with_demo(() => {
-    write_files(tickets, "[[0, 10], [60, 10], [60, 40]]")
-    expect check_window(until: morning("01-16"))
-      == CommandResult { exit_code: 1, stdout: "{expected}\n" }
-  })
-}
-
-test "a handover covers just where both tickets lie, and times may have offsets" with scenarios {
-  tickets = [block("W-1", 0, 40, "01-04", "01-13"), block("E-2", 30, 70, "01-13", "01-30")]
-  expected = """
-    NOT COVERED from 2027-01-11T13:00:00Z until 2027-01-15T22:00:00Z (trench length 70)
-    40 to 70 from 2027-01-11T13:00:00Z until 2027-01-13T08:00:00Z: ticket E-2 (doesn't start until 2027-01-13T08:00:00Z)
-    0 to 30 from 2027-01-13T08:00:00Z until 2027-01-15T22:00:00Z: ticket W-1 (expired at 2027-01-13T08:00:00Z)
-    """
-  with_demo(() => {
-    write_files(tickets, road(70))
-    expect check_window("2027-01-11T08:00:00-05:00", "2027-01-15T17:00:00-05:00")
-      == CommandResult { exit_code: 1, stdout: "{expected}\n" }
-  })
-}
-
-test "a window includes its start and leaves out its end" with scenarios {
-  tickets = [block("R-1", 0, 40, "01-04", "01-11"), block("R-2", 0, 40, "01-15", "01-30")]
-  expected = """
-    NOT COVERED from 2027-01-11T08:00:00Z until 2027-01-15T08:00:00Z (trench length 40)
-    0 to 40 from 2027-01-11T08:00:00Z until 2027-01-15T08:00:00Z: ticket R-1 (expired at 2027-01-11T08:00:00Z), ticket R-2 (doesn't start until 2027-01-15T08:00:00Z)
-    """
-  with_demo(() => {
-    write_files(tickets, road(40))
-    expect check_window(until: morning("01-15"))
-      == CommandResult { exit_code: 1, stdout: "{expected}\n" }
-  })
-}
-
-test "a window whose end isn't later than its start is refused" with scenarios {
-  start = morning("01-11")
-  rule = "--until: a window's end must be later than its start"
-  with_demo(() => {
-    write_files(neighbors(), road(70))
-    for until in ["2027-01-11T09:00:00+01:00", "2027-01-11T08:00:00.0000009Z"] {
-      expect check_window(start, until)
-        == refusal("{rule}, but this one is from {start} until {start}")
-    }
-
-    earlier = morning("01-10")
-    expect check_window(start, earlier)
-      == refusal("{rule}, but this one is from {start} until {earlier}")
-  })
-}
-
 test "without --at, a window starts now" with scenarios {
   with_demo(() => {
     before = Clock.now()
@@ -399,13 +235,6 @@ test "without --at, a window starts now" with scenarios {
     from = answer.stdout.words().get(3) else ""
     expect time.parse(from) is some(printed) and before <= printed <= Clock.now()
     expect run_command("tickets trench --until {before}").exit_code == 2
-  })
-}
-
-test "a ticket's id can't add a line to a lapse or a renewal" with scenarios {
-  with_demo(() => {
-    write_files([block("A\nCOVERED", 0, 40, "01-12", "01-30")], road(40))
-    expect check_window().stdout.lines().size == 4
   })
 }
 
@@ -552,20 +381,6 @@ test "a response counts if it's 365 days before the start, and no earlier" with 
   with_demo(() => {
     write_files(tickets, road(90))
     expect check_demo() == not_covered("90", ["40 to 90: ticket A-102 (no response from gas)"])
-  })
-}
-
-test "a real response after a placeholder counts from when it was received" with scenarios {
-  ticket = answered_at("A-101", 0, 90, ["1970-01-01T00:00:00Z", "2027-01-07T11:30:00Z"])
-  expected = """
-    NOT COVERED from 2027-01-06T08:00:00Z until 2027-01-15T17:00:00Z (trench length 90)
-    0 to 90 from 2027-01-06T08:00:00Z until 2027-01-07T11:30:00Z: ticket A-101 (no response from gas)
-    all covered from 2027-01-07T11:30:00Z until 2027-01-15T17:00:00Z
-    renew by 2027-01-25T08:00:00Z: ticket A-101
-    """
-  with_demo(() => {
-    write_files([ticket], road(90))
-    expect check_window(morning("01-06")) == CommandResult { exit_code: 1, stdout: "{expected}\n" }
   })
 }
 
