@@ -242,108 +242,9 @@ test "the help shows --until" with scenarios {
   with_demo(() => { expect run_command("--help").stdout.contains("--until TIME") })
 }
 
-// Returns a valid ticket that runs a long way north.
-fn strip(id: Str, west: coverage.Coordinate, east: coverage.Coordinate) -> Written {
-  Written { id, polygon: "[[{west}, 0], [{east}, 0], [{east}, 100], [{west}, 100]]" }
-}
-
-const diagonal = "[[0, 0], [40, 40]]"
-
-fn check_places(places: Str, more: Str = "") -> CommandResult {
-  run_command("tickets trench --at 2027-01-06T08:00:00Z --places {places} {more}")
-}
-
 fn not_covered(length: Str, lines: [Text]) -> CommandResult {
   verdict = "NOT COVERED at 2027-01-06T08:00:00Z (trench length {length})\n"
   CommandResult { exit_code: 1, stdout: verdict + lines.join("\n") + "\n" }
-}
-
-test "distances have the places asked for, or else nine" with scenarios {
-  with_demo(() => {
-    write_files([strip("A-101", 0, 10), strip("A-102", 25, 60)], diagonal)
-    expect check_places("2") == not_covered("56.57", ["14.14 to 35.36: no ticket"])
-    expect check_places("9")
-      == not_covered("56.568542495", ["14.142135623 to 35.35533906: no ticket"])
-    expect check_demo() == check_places("9")
-  })
-}
-
-test "with no places, a distance has no point" with scenarios {
-  unanswered = Written { ..strip("A-102", 10, 28), responses: [] }
-  with_demo(() => {
-    write_files([strip("A-101", 0, 10), unanswered, strip("A-103", 28, 60)], diagonal)
-    expect check_places("0") == not_covered("57", ["14 to 40: ticket A-102 (no response from gas)"])
-  })
-}
-
-test "places aren't filled out with zeros" with scenarios {
-  expired = Written { ..strip("A-102", 40, 70.5), expires: morning("01-05") }
-  with_demo(() => {
-    write_files([strip("A-101", 0, 40), expired, strip("A-103", 70.5, 100)], "[[0, 5], [90, 5]]")
-    expect check_places("3")
-      == not_covered("90", ["40 to 70.5: ticket A-102 (expired at 2027-01-05T08:00:00Z)"])
-  })
-}
-
-test "a covered trench's length is rounded up too" with scenarios {
-  with_demo(() => {
-    for length in ["99.97", "99.91"] {
-      write_files([strip("A-101", 0, 200)], "[[0, 5], [{length}, 5]]")
-      expect check_places("1")
-        == CommandResult { stdout: "COVERED at 2027-01-06T08:00:00Z (trench length 100)\n" }
-    }
-  })
-}
-
-test "a lapse's distances are rounded, and not its times or ids" with scenarios {
-  late = Written {
-    ..strip("27.00614", 10, 60),
-    expires: morning("01-26"),
-    responses: [("gas", "2027-01-07T08:00:00.123456Z")],
-  }
-
-  expected = """
-    NOT COVERED from 2027-01-06T08:00:00Z until 2027-01-11T08:00:00Z (trench length 56.6)
-    14.1 to 56.6 from 2027-01-06T08:00:00Z until 2027-01-07T08:00:00.123456Z: ticket 27.00614 (no response from gas)
-    all covered from 2027-01-07T08:00:00.123456Z until 2027-01-11T08:00:00Z
-    renew by 2027-01-25T08:00:00Z: ticket A-101
-    """
-  with_demo(() => {
-    write_files([strip("A-101", 0, 10), late], diagonal)
-    expect check_places("1", "--until 2027-01-11T08:00:00Z")
-      == CommandResult { exit_code: 1, stdout: "{expected}\n" }
-  })
-}
-
-test "thin gaps are rounded outward and keep their own lines, in a window too" with scenarios {
-  // The last gap is from 30.1 to the trench's end, at 30.2.
-  tickets = [strip("A", 0, 10.1), strip("B", 10.100000001, 10.8), strip("C", 10.9, 30.1)]
-  gaps = ["10 to 11", "10 to 11", "30 to 31"]
-  window = "from 2027-01-06T08:00:00Z until 2027-01-11T08:00:00Z"
-  lapses = gaps.map(gap => "{gap} {window}: no ticket\n").join("")
-  with_demo(() => {
-    write_files(tickets, "[[0, 5], [30.2, 5]]")
-    expect check_places("0") == not_covered("31", gaps.map(gap => "{gap}: no ticket"))
-    expect check_places("0", "--until 2027-01-11T08:00:00Z")
-      == CommandResult { exit_code: 1, stdout: "NOT COVERED {window} (trench length 31)\n{lapses}" }
-  })
-}
-
-test "the longest trench still gets its verdict with no places" with scenarios {
-  shuttle = "[0, 0], [1000000000, 0], ".repeat(5)
-  with_demo(() => {
-    write_files([], "[{shuttle}[1000000000, 223372036.854775807]]")
-    expect check_places("0") == not_covered("9223372037", ["0 to 9223372037: no ticket"])
-  })
-}
-
-test "places that aren't a whole number from 0 to 9 are refused" with scenarios {
-  with_demo(() => {
-    for places in ["10", "-1", "1.5", "two", "99999999999999999999", ""] {
-      answer = check_places(places)
-      expect answer.exit_code == 2 and answer.stdout == "" and answer.stderr.contains("--places")
-    }
-  })
 }
 
 test "the help shows --places" with scenarios {

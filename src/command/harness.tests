@@ -2,12 +2,11 @@
 import server/scenarios { CommandResult, run_command, write_file }
 import ../main
 
+// A `Written` ticket is valid at this time, unless a test changes it.
+pub const at_usual_time = "--at 2027-01-06T08:00:00Z"
+
 // Runs the command on two files with these contents.
-pub fn digcheck(
-  tickets: [u8],
-  trench: [u8],
-  options: Str = "--at 2027-01-06T08:00:00Z",
-) -> CommandResult {
+pub fn digcheck(tickets: [u8], trench: [u8], options: Str = at_usual_time) -> CommandResult {
   var result = CommandResult {}
   with_files(tickets, trench, () => { result = run_command("tickets trench {options}") })
   result
