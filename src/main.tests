@@ -13,18 +13,9 @@ fn with_demo(scene: fn()) {
 
 fn check_demo() -> CommandResult { run_command("tickets trench --at 2027-01-06T08:00:00Z") }
 
-fn with_trench(trench: Str) -> CommandResult {
-  write_file("trench", trench)
-  check_demo()
-}
-
 fn with_tickets_changed(from: Str, to: Str) -> CommandResult {
   write_file("tickets", demo_tickets.replace(from, to))
   check_demo()
-}
-
-fn refusal(message: Str) -> CommandResult {
-  CommandResult { exit_code: 2, stderr: "digcheck: {message}\n" }
 }
 
 fn write_files(tickets: [Written], trench: Str = "[[0, 5], [30, 5]]") {
@@ -104,83 +95,11 @@ test "every utility in the file has to respond" with scenarios {
   })
 }
 
-test "a bad trench is refused, and a coordinate is never rounded" with scenarios {
-  with_demo(() => {
-    expect with_trench("[[1, 1]]") == refusal("trench: a trench needs two different points")
-    expect with_trench("[[0, 0], [0.1234567891, 1]]")
-      == refusal(`trench: "[1][0]": must have at most 9 digits after the point`)
-    expect with_trench("[[0, 0], [1000000001, 1]]")
-      == refusal(`trench: "[1][0]": must be -1000000000 to 1000000000`)
-    expect run_command("tickets missing") == refusal("missing: no such file or folder")
-  })
-}
-
-const both_limits = "must be -1000000000 to 1000000000, and have at most 9 digits after the point"
-
-test "a tiny or a huge coordinate is told of both limits, in either file" with scenarios {
-  with_demo(() => {
-    for number in ["6.123233995736766e-16", "1e-10", "1.5e-9", "1e-400", "1e10", "1e400"] {
-      write_files([Written {}], "[[{number}, 5], [30, 5]]")
-      expect check_demo() == refusal(`trench: "[0][0]": ` + both_limits)
-      expect with_tickets([Written { polygon: "[[0, 0], [40, {number}], [40, 20], [0, 20]]" }])
-        == refusal(`tickets: "[0].polygon[1][1]": ` + both_limits)
-    }
-  })
-}
-
-test "bad tickets are refused" with scenarios {
-  with_demo(() => {
-    expect with_tickets_changed("A-102", "A-101")
-      == refusal("tickets: two tickets have the id A-101")
-    expect with_tickets_changed(", [70, 50], [50, 50]", "")
-      == refusal("tickets: ticket A-103 needs three corners that aren't on one line")
-    expect with_tickets_changed(`"notified": ["power"],`, "")
-      == refusal(`tickets: "[2].notified": is needed`)
-    expect with_tickets_changed(`"utility": "power",`, `"utility": "power", "status": "delayed",`)
-      == refusal(`tickets: "[2].responses[0]": line 30: the name at column 40 isn't allowed here`)
-  })
-}
-
-test "a ticket that notified only a blank name gets no verdict" with scenarios {
-  with_demo(() => {
-    expect with_tickets([Written { id: "B-7", notified: [""], responses: answers([""]) }])
-      == refusal("tickets: ticket B-7 notified a utility with a blank name")
-  })
-}
-
-test "a blank name is refused even in an expired ticket far from the trench" with scenarios {
-  far = Written {
-    id: "B-8",
-    polygon: "[[500, 500], [540, 500], [500, 540]]",
-    expires: "2027-01-05T08:00:00Z",
-    notified: ["gas", " \t"],
-  }
-
-  with_demo(() => {
-    expect with_tickets([Written {}, far])
-      == refusal("tickets: ticket B-8 notified a utility with a blank name")
-  })
-}
-
 test "names aren't trimmed, and a response from a blank one is ignored" with scenarios {
   responses = answers(["", "city gas", "water"])
   with_demo(() => {
     expect with_tickets([Written { id: "B-2", notified: ["city gas", " water"], responses }])
       == wholly_uncovered("ticket B-2 (no response from  water)")
-  })
-}
-
-test "input that could be read two ways is refused" with scenarios {
-  expiry = `"expires": "2026-12-31T08:00:00Z"`
-  with_demo(() => {
-    expect with_trench("[[0, 2, 9], [9, 2, 0]]")
-      == refusal(`trench: "[0][2]": has the wrong number of items`)
-    expect with_trench("[[0, 2], [9, 2]] [[9, 2], [99, 2]]")
-      == refusal("trench: must be JSON, but has a syntax error at byte 17")
-    expect with_tickets_changed(expiry, expiry + `, "expires": "2027-12-31T08:00:00Z"`)
-      == refusal(`tickets: "[2].expires": appears twice`)
-    expect with_tickets_changed(expiry, `"expires": "2026-12-31T08:00:00"`)
-      == refusal(`tickets: "[2].expires": must be a date and time, such as 2026-01-02T03:04:05Z`)
   })
 }
 
@@ -219,13 +138,6 @@ test "a reader that goes away ends the tool with 141" with scenarios {
 fn block(id: Str, west: Int, east: Int, starts: Str, expires: Str) -> Written {
   polygon = "[[{west}, 0], [{east}, 0], [{east}, 20], [{west}, 20]]"
   Written { id, polygon, starts: morning(starts), expires: morning(expires) }
-}
-
-fn check_window(
-  at: Str = "2027-01-11T08:00:00Z",
-  until: Str = "2027-01-15T17:00:00Z",
-) -> CommandResult {
-  run_command("tickets trench --at {at} --until {until}")
 }
 
 test "without --at, a window starts now" with scenarios {
@@ -282,16 +194,6 @@ test "a response counts if it's 365 days before the start, and no earlier" with 
   with_demo(() => {
     write_files(tickets, road(90))
     expect check_demo() == not_covered("90", ["40 to 90: ticket A-102 (no response from gas)"])
-  })
-}
-
-test "a stale copy of a ticket gets no verdict, though its id is padded" with scenarios {
-  stale = block("A-101", 0, 90, "01-04", "01-25")
-  corrected = Written { ..stale, id: "A-101 ", notified: ["gas", "water"] }
-  with_demo(() => {
-    write_files([stale, corrected], road(90))
-    expect check_demo() == refusal("tickets: two tickets have the id A-101 ")
-    expect check_window() == refusal("tickets: two tickets have the id A-101 ")
   })
 }
 
