@@ -17,6 +17,57 @@ test "the demo's uncovered stretches are listed" {
     """)
 }
 
+test "a trench that leaves a concave ticket twice, and repeats a point, has two stretches" {
+  polygon = "[[0, 0], [100, 0], [100, 100], [60, 100], [60, 30], [40, 30], [40, 100], [0, 100]]"
+  trench = "[[10, 50], [90, 50], [90, 50], [90, 100], [30, 100]]"
+  expect digcheck(tickets_json([Written { id: "U-1", polygon }]), trench) == reported(1, """
+    NOT COVERED at 2027-01-06T08:00:00Z (trench length 190)
+    30 to 50: no ticket
+    160 to 180: no ticket
+    """)
+}
+
+test "a trench along an edge and a slanted seam is covered" {
+  tickets = tickets_json([
+    Written { id: "W-1", polygon: "[[0, 0], [30, 0], [60, 40], [0, 40]]" },
+    Written { id: "E-2", polygon: "[[30, 0], [45, 20], [60, 40], [90, 40], [90, 0], [30, 0]]" },
+  ])
+  expect digcheck(tickets, "[[0, 0], [30, 0], [60, 40], [60, 10], [20, 10]]")
+    == reported(0, "COVERED at 2027-01-06T08:00:00Z (trench length 150)")
+}
+
+test "a gap far thinner than a billionth gets a line" {
+  tickets = tickets_json([
+    Written { id: "W-1", polygon: "[[-9, 0], [0, 0], [0, 1000000000]]" },
+    Written { id: "E-2", polygon: "[[9, 0], [0, 0], [0.000000001, 1000000000]]" },
+  ])
+  expect digcheck(tickets, "[[-1, 0.000000001], [1, 0.000000001]]") == reported(1, """
+    NOT COVERED at 2027-01-06T08:00:00Z (trench length 2)
+    1 to 1.000000001: no ticket
+    """)
+}
+
+test "a stretch names its tickets in the order given, and each of their faults once" {
+  tickets = tickets_json([
+    Written { id: "N-2", polygon: lot(30, 60), notified: [] },
+    Written {
+      id: "F-1",
+      polygon: lot(0, 40),
+      starts: morning("01-10"),
+      expires: morning("01-05"),
+      notified: ["water", "gas", "water"],
+      responses: [],
+    },
+  ])
+  expect digcheck(tickets, road(70)) == reported(1, """
+    NOT COVERED at 2027-01-06T08:00:00Z (trench length 70)
+    0 to 30: ticket F-1 (doesn't start until 2027-01-10T08:00:00Z; expired at 2027-01-05T08:00:00Z; no response from water; no response from gas)
+    30 to 40: ticket N-2 (no utility was notified), ticket F-1 (doesn't start until 2027-01-10T08:00:00Z; expired at 2027-01-05T08:00:00Z; no response from water; no response from gas)
+    40 to 60: ticket N-2 (no utility was notified)
+    60 to 70: no ticket
+    """)
+}
+
 // Times
 
 test "a covered trench exits with 0, and the time may have an offset" {
@@ -113,4 +164,15 @@ test "ids that differ in case or inside are different, and print untrimmed" {
 
 test "a ticket's id can't add a line to the report" {
   expect digcheck(demo_tickets.replace("A-102", `\nCOVERED`), demo_trench).stdout.lines().size == 5
+}
+
+test "a control character in an id or a name is printed as U+FFFD" {
+  tickets = tickets_json([
+    Written { id: "A-1", polygon: lot(0, 30) },
+    Written { id: "A-1\u{c}", polygon: lot(30, 60), notified: ["gas\nCOVERED"] },
+  ])
+  expect digcheck(tickets, road(60)) == reported(1, """
+    NOT COVERED at 2027-01-06T08:00:00Z (trench length 60)
+    30 to 60: ticket A-1\u{fffd} (no response from gas\u{fffd}COVERED)
+    """)
 }

@@ -93,6 +93,19 @@ test "thin gaps are rounded outward and keep their own lines, in a window too" {
     """)
 }
 
+test "two gaps that round to the same distances are two lines" {
+  tickets = tickets_json([
+    Written { id: "A-1", polygon: lot(0, 20.2) },
+    Written { id: "B-2", polygon: lot(20.201, 20.7) },
+    Written { id: "C-3", polygon: lot(20.8, 60) },
+  ])
+  expect digcheck(tickets, road(50.1), "{at_usual_time} --places 0") == reported(1, """
+    NOT COVERED at 2027-01-06T08:00:00Z (trench length 51)
+    20 to 21: no ticket
+    20 to 21: no ticket
+    """)
+}
+
 test "the longest trench still gets its verdict with no places" {
   shuttle = "[0, 0], [1000000000, 0], ".repeat(5)
   trench = "[{shuttle}[1000000000, 223372036.854775807]]"

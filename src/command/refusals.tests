@@ -66,6 +66,15 @@ test "a polygon whose corners are all on one line is refused" {
     == refused("tickets: ticket A-103 needs three corners that aren't on one line")
 }
 
+test "a flat polygon is refused even far from a covered trench" {
+  tickets = tickets_json([
+    Written { id: "A-1", polygon: lot(0, 60) },
+    Written { id: "L-2", polygon: "[[500, 500], [510, 510], [530, 530]]" },
+  ])
+  expect digcheck(tickets, road(50))
+    == refused("tickets: ticket L-2 needs three corners that aren't on one line")
+}
+
 // Ids and names
 
 test "two tickets with one id get no verdict" {

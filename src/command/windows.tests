@@ -74,7 +74,12 @@ test "a real response after a placeholder counts from when it was received" {
 
 test "a ticket's id can't add a line to a lapse or a renewal" {
   ticket = Written { id: "A\nCOVERED", starts: morning("01-12"), expires: morning("01-30") }
-  expect digcheck(tickets_json([ticket]), road(40), work_week).stdout.lines().size == 4
+  expect digcheck(tickets_json([ticket]), road(40), work_week) == reported(1, """
+    NOT COVERED from 2027-01-11T08:00:00Z until 2027-01-15T17:00:00Z (trench length 40)
+    0 to 40 from 2027-01-11T08:00:00Z until 2027-01-12T08:00:00Z: ticket A\u{fffd}COVERED (doesn't start until 2027-01-12T08:00:00Z)
+    all covered from 2027-01-12T08:00:00Z until 2027-01-15T17:00:00Z
+    renew by 2027-01-30T08:00:00Z: ticket A\u{fffd}COVERED
+    """)
 }
 
 // Handovers and renewals
