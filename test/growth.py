@@ -2,14 +2,12 @@
 """Checks that a trench and its tickets take little longer together than they do apart.
 
 Work that grows with the product of two sizes, such as legs and corners, or legs and tickets, makes
-that hundreds of times longer. These are ratios of CPU time, so they hold on a slow or busy machine.
+that hundreds of times longer.
 """
-import json
 import math
-import os
 import random
-import resource
-import subprocess
+
+from harness import EXPIRED, EXPIRES, digcheck, ticket, write_files
 
 LEGS = 20_000
 MOST_TIMES_LONGER = 20
@@ -44,33 +42,13 @@ def beside(route, offset):
 
 def tickets_along(route, legs_each, expires):
     parts = [route[n : n + legs_each + 1] for n in range(0, LEGS, legs_each)]
-    return [
-        {
-            "id": str(number),
-            "polygon": beside(part, HALF_WIDTH) + beside(part[::-1], -HALF_WIDTH),
-            "starts": "2027-01-01T00:00:00Z",
-            "expires": expires,
-            "notified": ["gas"],
-            "responses": [{"utility": "gas", "received": "2027-01-01T00:00:00Z"}],
-        }
-        for number, part in enumerate(parts)
-    ]
-
-
-def cpu_of_children():
-    usage = resource.getrusage(resource.RUSAGE_CHILDREN)
-    return usage.ru_utime + usage.ru_stime
+    rings = [beside(part, HALF_WIDTH) + beside(part[::-1], -HALF_WIDTH) for part in parts]
+    return [ticket(number, ring, expires=expires) for number, ring in enumerate(rings)]
 
 
 def cpu_seconds(tickets, path):
-    for name, value in ("tickets", tickets), ("trench", path):
-        with open(name, "w") as file:
-            file.write(json.dumps(value))
-    command = [os.environ["PROGRAM"], "tickets", "trench", "--at", "2027-01-06T00:00:00Z"]
-    before = cpu_of_children()
-    run = subprocess.run(command, capture_output=True, text=True, timeout=120)
-    assert run.returncode in (0, 1), run.stderr
-    return cpu_of_children() - before
+    write_files(tickets, path)
+    return digcheck().seconds
 
 
 rng = random.Random(1)
@@ -78,7 +56,7 @@ too_slow = []
 for kind, turn in TURNS.items():
     route = draw_route(rng, turn)
     for legs_each in 1, 100, LEGS:
-        for expires in "2027-01-05T00:00:00Z", "2027-02-01T00:00:00Z":
+        for expires in EXPIRED, EXPIRES:
             tickets = tickets_along(route, legs_each, expires)
             # The trench is inside the tickets, on their edge or just outside.
             path = beside(route, rng.choice([0, HALF_WIDTH, HALF_WIDTH + 1]))

@@ -1,50 +1,38 @@
 #!/usr/bin/env python3
 """Runs the built program on large inputs, and checks every stretch that it prints."""
-import os
 import random
-import subprocess
 from fractions import Fraction
 from math import ceil, floor, isqrt
 
+from harness import EXPIRED, EXPIRES, digcheck, expect_lines, ticket, write_files
+
 UNIT = 10**9  # Every coordinate and distance here is in billionths.
-EXPIRED = "2027-01-05T00:00:00Z"
 
 
 def decimal(billionths):
     return f"{billionths // UNIT}.{billionths % UNIT:09}".rstrip("0").rstrip(".")
 
 
-def points_json(points):
-    return "[" + ",".join(f"[{decimal(x)},{decimal(y)}]" for x, y in points) + "]"
+def decimals(points):
+    return [(decimal(x), decimal(y)) for x, y in points]
 
 
-def ticket_json(number, ring, is_valid):
-    expires = "2027-02-01T00:00:00Z" if is_valid else EXPIRED
-    return f"""{{"id":"{number}","polygon":{points_json(ring)},
-"starts":"2027-01-01T00:00:00Z","expires":"{expires}","notified":["gas"],
-"responses":[{{"utility":"gas","received":"2027-01-01T00:00:00Z"}}]}}"""
-
-
-def check(tickets, path, expected):
-    with open("tickets", "w") as file:
-        file.write("[" + ",".join(ticket_json(n, *ticket) for n, ticket in enumerate(tickets)) + "]")
-    with open("trench", "w") as file:
-        file.write(points_json(path))
-    command = [os.environ["PROGRAM"], "tickets", "trench", "--at", "2027-01-06T00:00:00Z"]
-    check_report(command, expected, places=9)
-    check_report(command + ["--places", "2"], expected, places=2)
-
-
-def check_report(command, expected, places):
-    run = subprocess.run(command, capture_output=True, text=True, timeout=120)
-    assert run.returncode == 1, run.stderr
-    lines = run.stdout.splitlines()[1:]
-    assert len(lines) == len(expected), (len(lines), len(expected))
+def stretch_line(start, end, reason, places):
     step = UNIT // 10**places
-    for line, (start, end, reason) in zip(lines, expected):
-        low, high = floor(Fraction(start, step)) * step, ceil(Fraction(end, step)) * step
-        wanted = f"{decimal(low)} to {decimal(high)}: {reason}"
-        assert line == wanted, (line, wanted)
+    low, high = floor(Fraction(start, step)) * step, ceil(Fraction(end, step)) * step
+    return f"{decimal(low)} to {decimal(high)}: {reason}"
+
+
+def check(areas, path, stretches):
+    """Each area is a ticket's ring and whether it's valid. A stretch is (start, end, reason)."""
+    tickets = [
+        ticket(number, decimals(ring), expires=EXPIRES if is_valid else EXPIRED)
+        for number, (ring, is_valid) in enumerate(areas)
+    ]
+    write_files(tickets, decimals(path))
+    for places, report in (9, digcheck()), (2, digcheck("--places", "2")):
+        assert not report.is_covered
+        expect_lines(report.lines[1:], [stretch_line(*stretch, places) for stretch in stretches])
 
 
 def clip_convex(ring, a, b):
@@ -69,20 +57,20 @@ def check_city(side):
         [tuple(origin + n * block + rng.randrange(block // 5) for n in (x, y)) for y in range(side + 1)]
         for x in range(side + 1)
     ]
-    tickets = [
+    areas = [
         ([grid[x][y], grid[x + 1][y], grid[x + 1][y + 1], grid[x][y + 1]], rng.random() < 0.9)
         for x in range(side)
         for y in range(side)
     ]
-    rng.shuffle(tickets)
+    rng.shuffle(areas)
     a, b = grid[1][7], grid[side - 1][side - 30]
     length = Fraction(isqrt(((b[0] - a[0]) ** 2 + (b[1] - a[1]) ** 2) * 10**60), 10**30)
     expected = [
         (span[0] * length, span[1] * length, f"ticket {number} (expired at {EXPIRED})")
-        for number, (ring, is_valid) in enumerate(tickets)
+        for number, (ring, is_valid) in enumerate(areas)
         if not is_valid and (span := clip_convex(ring, a, b))
     ]
-    check(tickets, [a, b], sorted(expected))
+    check(areas, [a, b], sorted(expected))
 
 
 def check_comb(slits):
@@ -98,9 +86,9 @@ def check_comb(slits):
 def check_corridor(count):
     """A trench has as many legs as there are tickets, which only an index can check in time."""
     places = [n * UNIT for n in range(count)]
-    tickets = [([(x + 1, 0), (x + UNIT, 0), (x + UNIT, UNIT)], True) for x in places]
+    areas = [([(x + 1, 0), (x + UNIT, 0), (x + UNIT, UNIT)], True) for x in places]
     path = [(x, 0) for x in places + [count * UNIT]]
-    check(tickets, path, [(x, x + 1, "no ticket") for x in places])
+    check(areas, path, [(x, x + 1, "no ticket") for x in places])
 
 
 def check_route(legs):

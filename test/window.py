@@ -2,14 +2,12 @@
 """Runs the built program on 50,000 tickets and a window of a year, and checks every line.
 
 It also checks that a window takes little longer than one moment does. Checking the whole trench at
-each change would take thousands of times longer. That's a ratio of CPU time, as in growth.py.
+each change would take thousands of times longer.
 """
-import json
-import os
 import random
-import resource
-import subprocess
 from datetime import datetime, timedelta
+
+from harness import digcheck, expect_lines, ticket, write_files
 
 COUNT = 50_000
 YEAR = 365 * 24 * 60 * 60  # Every time here is in seconds from the window's start.
@@ -24,44 +22,21 @@ def period(start, end):
     return f"from {stamp(start)} until {stamp(end)}"
 
 
-def ticket(number, west, east, starts, received, expires):
-    return {
-        "id": str(number),
-        "polygon": [[west, 0], [east, 0], [east, 2], [west, 2]],
-        "starts": stamp(starts),
-        "expires": stamp(expires),
-        "notified": ["gas"],
-        "responses": [{"utility": "gas", "received": stamp(received)}],
-    }
-
-
-def cpu_of_children():
-    usage = resource.getrusage(resource.RUSAGE_CHILDREN)
-    return usage.ru_utime + usage.ru_stime
-
-
-def timed_run(*options):
-    command = [os.environ["PROGRAM"], "tickets", "trench", "--at", stamp(0), *options]
-    before = cpu_of_children()
-    run = subprocess.run(command, capture_output=True, text=True, timeout=120)
-    return run, cpu_of_children() - before
+def lot(name, west, east, starts, received, expires):
+    ring = [(west, 0), (east, 0), (east, 2), (west, 2)]
+    return ticket(name, ring, stamp(starts), stamp(received), stamp(expires))
 
 
 def check(tickets, bends, is_covered, details):
-    for name, value in ("tickets", tickets), ("trench", [[x, 1] for x in bends]):
-        with open(name, "w") as file:
-            file.write(json.dumps(value))
-    run, seconds = timed_run("--until", stamp(YEAR))
-    assert run.returncode == (0 if is_covered else 1), run.stderr
+    write_files(tickets, [(x, 1) for x in bends])
+    report = digcheck("--until", stamp(YEAR), at=stamp(0))
+    assert report.is_covered == is_covered
 
     verdict = "COVERED" if is_covered else "NOT COVERED"
-    expected = [f"{verdict} {period(0, YEAR)} (trench length {bends[-1]})"] + details
-    lines = run.stdout.splitlines()
-    assert len(lines) == len(expected), (len(lines), len(expected))
-    for line, wanted in zip(lines, expected):
-        assert line == wanted, (line, wanted)
+    heading = f"{verdict} {period(0, YEAR)} (trench length {bends[-1]})"
+    expect_lines(report.lines, [heading] + details)
 
-    ratio = seconds / timed_run()[1]
+    ratio = report.seconds / digcheck(at=stamp(0)).seconds
     assert ratio <= MOST_TIMES_LONGER, f"the window took {ratio:.0f} times as long as a moment"
 
 
@@ -73,7 +48,7 @@ def check_row(bends):
     tickets, lapses = [], []
     for n, expires in enumerate(late):
         starts, received = sorted(early[2 * n : 2 * n + 2])
-        tickets.append(ticket(n, n, n + 1, starts, received, expires))
+        tickets.append(lot(n, n, n + 1, starts, received, expires))
         lapses += [
             (0, n, starts, f"doesn't start until {stamp(starts)}; no response from gas"),
             (starts, n, received, "no response from gas"),
@@ -89,15 +64,15 @@ def check_row(bends):
 
 def check_bridged_row():
     """One long ticket covers a row whose own tickets come and go beneath it."""
-    tickets = [ticket(n, n, n + 2, 600 * n, 600 * n + 1, 600 * n + 5000) for n in range(COUNT)]
-    tickets.append(ticket("long", 0, COUNT, 0, 0, YEAR))
+    tickets = [lot(n, n, n + 2, 600 * n, 600 * n + 1, 600 * n + 5000) for n in range(COUNT)]
+    tickets.append(lot("long", 0, COUNT, 0, 0, YEAR))
     check(tickets, [0, COUNT], True, [f"renew by {stamp(YEAR)}: ticket long"])
 
 
 def check_relay():
     """Tickets over one place take over from one another, until long after the window."""
     hour = 60 * 60
-    tickets = [ticket(n, 0, 9, 0, n * hour, (n + 1) * hour) for n in range(COUNT)]
+    tickets = [lot(n, 0, 9, 0, n * hour, (n + 1) * hour) for n in range(COUNT)]
     random.Random(1).shuffle(tickets)
     check(tickets, [0, 9], True, [f"renew by {stamp(COUNT * hour)}: ticket {COUNT - 1}"])
 
