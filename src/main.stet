@@ -116,7 +116,7 @@ fn run(options: Options) -> Outcome {
     (outlook.lapses.is_empty(), report.window_text(outlook, trench.length(), window, places))
   } else {
     stretches = index.uncovered(trench, at)
-    (stretches.is_empty(), report.text(stretches, trench.length(), at, places))
+    (stretches.is_empty(), report.moment_text(stretches, trench.length(), at, places))
   }
 
   io.with_stdout(print => print(answer)) catch e {
