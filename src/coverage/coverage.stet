@@ -212,7 +212,7 @@ pub fn Index.outlook(self, trench: Trench, window: Period) -> Outlook fails Empt
   // The lapses are just those of the trench's sections, and each is as long as it can be.
   claim if succeeds {
     any all: List<Run> {
-      @leaves(all, trench, end_of_time) and @are_lapses_of(result.lapses, all, trench, window)
+      @are_sections(all, trench) and @are_lapses_of(result.lapses, all, trench, window)
     }
   }
 

@@ -55,6 +55,12 @@ spec fn Index.leaves(self, found: [Run], trench: Trench, at: Moment) -> Bool {
   }
 }
 
+// These are all of the trench's sections, in order. A section is a longest part that has the same
+// tickets over all of it, valid or not. So they're what's left uncovered once every ticket expires.
+spec fn Index.are_sections(self, all: [Run], trench: Trench) -> Bool {
+  @leaves(all, trench, end_of_time)
+}
+
 spec fn Index.are_labeled(self, found: [Run], trench: Trench) -> Bool {
   every run in found {
     every place: Place {

@@ -17,7 +17,7 @@ data Section {
 
 // Returns all of the trench's sections, in order.
 fn Index.sections(self, trench: Trench, window: Period) -> List<Section> {
-  claim @leaves(runs_of(result), trench, end_of_time)
+  claim @are_sections(runs_of(result), trench)
   claim every section in result { @has_times_of(section, window) }
 
   // With no ticket valid, every section is an uncovered run.
@@ -53,7 +53,7 @@ fn Index.lapses(
   trench: Trench,
   window: ProofOnly<Period>,
 ) -> List<Lapse> {
-  proved require @leaves(runs_of(sections), trench, end_of_time)
+  proved require @are_sections(runs_of(sections), trench)
   proved require every section in sections { @has_times_of(section, window) }
   claim @are_lapses_of(result, runs_of(sections), trench, window)
   claim result.sorted((a, b) => a.period.from < b.period.from)
@@ -153,7 +153,7 @@ fn Index.renewal(
   trench: ProofOnly<Trench>,
   window: ProofOnly<Period>,
 ) -> Renewal {
-  proved require @leaves(runs_of(sections), trench, end_of_time)
+  proved require @are_sections(runs_of(sections), trench)
   proved require every section in sections { @has_times_of(section, window) }
   claim any section in sections { section.next_gap == result.by }
   claim every section in sections { result.by <= section.next_gap }

@@ -71,7 +71,7 @@ proof fn reason_lasts_with_its_faults(
 // Every place is in some section, and is uncovered just when that section's tickets are all
 // invalid.
 proof fn sections_decide_cover(index: Index, all: [Run], trench: Trench, at: Moment) {
-  require index.leaves(all, trench, end_of_time)
+  require index.are_sections(all, trench)
   claim every place: Place { any_run_holds(all, place) == trench.has(place) }
   claim every run in all {
     every place: Place {
@@ -92,7 +92,7 @@ spec fn Index.invalid_runs(self, all: [Run], at: Moment) -> [Run] {
 
 // The runs that are uncovered at a moment are the sections whose tickets are all invalid then.
 proof fn sections_make_the_answer(index: Index, all: [Run], trench: Trench, at: Moment) {
-  require index.leaves(all, trench, end_of_time)
+  require index.are_sections(all, trench)
   claim index.leaves(index.invalid_runs(all, at), trench, at)
 
   sections_decide_cover(index, all, trench, at)
@@ -127,14 +127,14 @@ proof fn lapses_agree(
 ) {
   require window.holds(at), index.is_answer(stretches, trench, at)
   require any all: List<Run> {
-    index.leaves(all, trench, end_of_time) and index.are_lapses_of(lapses, all, trench, window)
+    index.are_sections(all, trench) and index.are_lapses_of(lapses, all, trench, window)
   }
 
   claim hold_just(lapses, stretches, at)
 
   prove every all: List<Run> {
     every found: List<Run> {
-      if index.leaves(all, trench, end_of_time)
+      if index.are_sections(all, trench)
           and index.are_lapses_of(lapses, all, trench, window)
           and index.leaves(found, trench, at)
           and index.reports(stretches, found, trench, at) {
@@ -172,7 +172,7 @@ proof fn sections_decide_renewal(
   trench: Trench,
   at: Moment,
 ) {
-  require index.leaves(all, trench, end_of_time)
+  require index.are_sections(all, trench)
   claim index.runs_out(number, trench, at) == any run in all {
     index.are_invalid(run.numbers, at)
       and run.numbers.has(number)
