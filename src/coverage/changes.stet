@@ -1,7 +1,7 @@
 // How a ticket's faults change with time.
 part of tickets
 
-pub spec fn has_same_faults(ticket: Ticket, first: Moment, second: Moment) -> Bool {
+pub spec fn has_same_faults_at_both(ticket: Ticket, first: Moment, second: Moment) -> Bool {
   every fault: Fault {
     has_fault(ticket, fault, first) == has_fault(ticket, fault, second)
   }
@@ -25,10 +25,13 @@ internal fn Ticket.valid_period(self) -> Period {
 
 // Returns the first moment after this one at which the ticket's faults are different, if any.
 internal fn Ticket.next_change(self, after: Moment) -> Moment? {
-  claim if result is some(change) { after < change and not has_same_faults(self, after, change) }
+  claim if result is some(change) {
+    after < change and not has_same_faults_at_both(self, after, change)
+  }
+
   claim every at: Moment {
     if after <= at and not (result is some(change) and change <= at) {
-      has_same_faults(self, after, at)
+      has_same_faults_at_both(self, after, at)
     }
   }
 

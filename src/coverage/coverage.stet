@@ -305,7 +305,7 @@ pub proof fn tree_changes_nothing(a: Index, b: Index, trench: Trench, at: Moment
 // Adding or removing responses from over 365 days before their tickets start changes no answer. By
 // `lapses_match_each_moment`, it changes none at any moment of a window either.
 pub proof fn old_responses_change_nothing(a: Index, b: Index, trench: Trench, at: Moment) {
-  require are_alike(a, b)
+  require differ_only_in_old_responses(a, b)
   claim a.uncovered(trench, at) == b.uncovered(trench, at)
 
   answers_agree(a, b, a.uncovered(trench, at), b.uncovered(trench, at), trench, at)

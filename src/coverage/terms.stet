@@ -105,7 +105,7 @@ spec fn Index.names(self, reason: Reason, numbers: [Int], at: Moment) -> Bool {
 }
 
 // The two have the same tickets, apart from any responses that are too old to count.
-spec fn are_alike(a: Index, b: Index) -> Bool {
+spec fn differ_only_in_old_responses(a: Index, b: Index) -> Bool {
   a.tickets.size == b.tickets.size and every number, ticket in a.tickets {
     tickets.differ_only_in_old_responses(ticket, b.tickets[number])
   }

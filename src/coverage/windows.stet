@@ -108,7 +108,7 @@ fn Index.lapses_in(self, gap: Period, run: Run, trench: Trench) -> List<Lapse> {
   while from < gap.until {
     invariant gap.from <= from
     invariant if gap.from < from < gap.until {
-      not @have_same_faults(run.numbers, from - 1us, from)
+      not @have_same_faults_at_both(run.numbers, from - 1us, from)
     }
 
     invariant every at: Moment {
@@ -118,7 +118,7 @@ fn Index.lapses_in(self, gap: Period, run: Run, trench: Trench) -> List<Lapse> {
     until = @next_change(run.numbers, from, gap.until)
     stretch = @stretch(run, trench, from)
     prove every at: Moment {
-      @names(stretch.reason, run.numbers, at) == @have_same_faults(run.numbers, from, at)
+      @names(stretch.reason, run.numbers, at) == @have_same_faults_at_both(run.numbers, from, at)
     } by {
       reason_lasts_with_its_faults(self, stretch.reason, run.numbers, from, at)
     }
@@ -134,9 +134,10 @@ fn Index.lapses_in(self, gap: Period, run: Run, trench: Trench) -> List<Lapse> {
 // Returns when the faults of any of these tickets next change, or the limit if that comes first.
 fn Index.next_change(self, numbers: [Int], after: Moment, limit: Moment) -> Moment {
   proved require after < limit, every number in numbers { 0 <= number < @tickets.size }
-  claim after < result <= limit, result == limit or not @have_same_faults(numbers, after, result)
+  claim after < result <= limit,
+    result == limit or not @have_same_faults_at_both(numbers, after, result)
   claim every at: Moment {
-    if after <= at < result { @have_same_faults(numbers, after, at) }
+    if after <= at < result { @have_same_faults_at_both(numbers, after, at) }
   }
 
   var first = limit

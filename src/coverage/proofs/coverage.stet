@@ -1,8 +1,8 @@
 // Why the claims of `Index.uncovered` allow only one answer.
 part of coverage
 
-proof fn have_the_same_faults(a: Index, b: Index, at: Moment) {
-  require are_alike(a, b)
+proof fn old_responses_change_no_fault(a: Index, b: Index, at: Moment) {
+  require differ_only_in_old_responses(a, b)
   claim every number, ticket in a.tickets {
     tickets.is_valid(ticket, at) == tickets.is_valid(b.tickets[number], at)
   }
@@ -23,14 +23,16 @@ proof fn number_one_way(
   segment: Segment,
   position: Fraction,
 ) {
-  require are_alike(a, b), a.are_over(x, segment, position), b.are_over(y, segment, position)
+  require differ_only_in_old_responses(a, b),
+    a.are_over(x, segment, position),
+    b.are_over(y, segment, position)
   claim x == y
 
   same_members_sorted(x, y, (m, n) => m < n)
 }
 
 proof fn leave_the_same_places(a: Index, b: Index, x: [Run], y: [Run], trench: Trench, at: Moment) {
-  require are_alike(a, b), a.leaves(x, trench, at), b.leaves(y, trench, at)
+  require differ_only_in_old_responses(a, b), a.leaves(x, trench, at), b.leaves(y, trench, at)
   claim runs.are_within(x, y)
 
   prove every run in x {
@@ -43,7 +45,7 @@ proof fn leave_the_same_places(a: Index, b: Index, x: [Run], y: [Run], trench: T
     number_one_way(a, b, run.numbers, other.numbers, trench.legs[place.leg].segment, place.position)
   }
 
-  have_the_same_faults(a, b, at)
+  old_responses_change_no_fault(a, b, at)
   prove every place: Place {
     if any_run_holds(x, place) { any_run_holds(y, place) }
   }
@@ -57,10 +59,12 @@ proof fn name_one_way(
   numbers: [Int],
   at: Moment,
 ) {
-  require are_alike(a, b), a.names(first, numbers, at), b.names(second, numbers, at)
+  require differ_only_in_old_responses(a, b),
+    a.names(first, numbers, at),
+    b.names(second, numbers, at)
   claim first == second
 
-  have_the_same_faults(a, b, at)
+  old_responses_change_no_fault(a, b, at)
 }
 
 proof fn answers_agree(
@@ -71,7 +75,9 @@ proof fn answers_agree(
   trench: Trench,
   at: Moment,
 ) {
-  require are_alike(a, b), a.is_answer(first, trench, at), b.is_answer(second, trench, at)
+  require differ_only_in_old_responses(a, b),
+    a.is_answer(first, trench, at),
+    b.is_answer(second, trench, at)
   claim first == second
 
   prove every x: List<Run> {

@@ -12,12 +12,12 @@ pub proof fn faults_have_one_list(first: [Fault], second: [Fault], ticket: Ticke
 
 // A start and a first response each end a fault, and an expiry begins one.
 proof fn faults_change(ticket: Ticket, after: Moment) {
-  claim if after < ticket.starts { not has_same_faults(ticket, after, ticket.starts) }
-  claim if after < ticket.expires { not has_same_faults(ticket, after, ticket.expires) }
+  claim if after < ticket.starts { not has_same_faults_at_both(ticket, after, ticket.starts) }
+  claim if after < ticket.expires { not has_same_faults_at_both(ticket, after, ticket.expires) }
   claim every utility in ticket.notified {
     every at: Moment {
       if ticket.has_heard_from(utility, after) != ticket.has_heard_from(utility, at) {
-        not has_same_faults(ticket, after, at)
+        not has_same_faults_at_both(ticket, after, at)
       }
     }
   } by {

@@ -24,9 +24,14 @@ spec fn Index.are_valid_periods(self, known: Map<Int, Period>) -> Bool {
   }
 }
 
-spec fn Index.have_same_faults(self, numbers: [Int], first: Moment, second: Moment) -> Bool {
+spec fn Index.have_same_faults_at_both(
+  self,
+  numbers: [Int],
+  first: Moment,
+  second: Moment,
+) -> Bool {
   every number in numbers {
-    0 <= number < @tickets.size and tickets.has_same_faults(@tickets[number], first, second)
+    0 <= number < @tickets.size and tickets.has_same_faults_at_both(@tickets[number], first, second)
   }
 }
 
@@ -65,7 +70,7 @@ proof fn reason_lasts_with_its_faults(
   at: Moment,
 ) {
   require index.names(reason, numbers, from)
-  claim index.names(reason, numbers, at) == index.have_same_faults(numbers, from, at)
+  claim index.names(reason, numbers, at) == index.have_same_faults_at_both(numbers, from, at)
 }
 
 // Every place is in some section, and is uncovered just when that section's tickets are all
