@@ -152,11 +152,11 @@ pub fn Index.of(take all: List<Ticket>) -> Index fails DuplicateId | BlankUtilit
 // there are none. A stretch runs on around bends, and ends where cover begins or its reason
 // changes.
 pub fn Index.uncovered(self, trench: Trench, at: Moment) -> List<Stretch> {
-  claim if result.is_empty() { @covers_all(trench.legs, at) }
+  claim if result.is_empty() { @covers_every_point(trench, at) }
 
   // Every place that's outside all of the valid tickets is within some stretch.
   claim every place: Place {
-    if trench.has(place) and not @covers(trench.legs[place.leg].segment, place.position, at) {
+    if trench.has(place) and not @covers_point(trench.legs[place.leg].segment, place.position, at) {
       any stretch in result { trench.encloses(stretch.from, stretch.to, place) }
     }
   }
@@ -173,12 +173,6 @@ pub fn Index.uncovered(self, trench: Trench, at: Moment) -> List<Stretch> {
   claim @is_answer(result, trench, at)
 
   found = @uncovered_runs(trench, at)
-  prove every leg in 0..trench.legs.size {
-    every position: Fraction {
-      found.size > 0 or not any_run_holds(found, Place { leg, position })
-    }
-  }
-
   prove every run in found { @is_bare(run, trench, at) }
 
   found.map(run => @stretch(run, trench, at))
@@ -195,7 +189,7 @@ pub fn Index.outlook(self, trench: Trench, window: Period) -> Outlook fails Empt
       if (result.lapses.is_empty() and window.holds(at))
           or any_period_holds(result.all_covered, at)
           or (result.renewal is some(renewal) and window.until <= at < renewal.by) {
-        @covers_all(trench.legs, at)
+        @covers_every_point(trench, at)
       }
     }
   }
@@ -204,7 +198,7 @@ pub fn Index.outlook(self, trench: Trench, window: Period) -> Outlook fails Empt
   claim if succeeds {
     every lapse in result.lapses {
       every at: Moment {
-        if lapse.period.holds(at) { not @clears_all(trench, at) }
+        if lapse.period.holds(at) { not @covers_every_length(trench, at) }
       }
     }
   }
@@ -223,17 +217,18 @@ pub fn Index.outlook(self, trench: Trench, window: Period) -> Outlook fails Empt
   // No covered moment is left out, and no covered period is split.
   claim if succeeds {
     periods.are_apart(result.all_covered) and every at: Moment {
-      any_period_holds(result.all_covered, at) == (window.holds(at) and @clears_all(trench, at))
+      any_period_holds(result.all_covered, at)
+        == (window.holds(at) and @covers_every_length(trench, at))
     }
   }
 
   // A renewal is given just if the window ends covered, and is no sooner than it has to be.
   claim if succeeds {
-    (result.renewal is not none) == @clears_all(trench, window.until - 1us)
+    (result.renewal is not none) == @covers_every_length(trench, window.until - 1us)
   }
 
   claim if succeeds and result.renewal is some(renewal) {
-    window.until <= renewal.by and not @clears_all(trench, renewal.by)
+    window.until <= renewal.by and not @covers_every_length(trench, renewal.by)
   }
 
   // It names just the tickets that run out then.
@@ -248,22 +243,20 @@ pub fn Index.outlook(self, trench: Trench, window: Period) -> Outlook fails Empt
 
   sections = @sections(trench, window)
   prove every at: Moment {
-    @clears_all(trench, at)
+    @covers_every_length(trench, at)
       == every section in sections { not @are_invalid(section.run.numbers, at) }
   } by {
     sections_decide_cover(self, runs_of(sections), trench, at)
   }
 
   prove every at: Moment {
-    if @clears_all(trench, at) { @covers_all(trench.legs, at) }
-  } by {
-    clear_is_covered(self, trench, at)
+    if @covers_every_length(trench, at) { @covers_every_point(trench, at) }
   }
 
   lapses = @lapses(sections, trench, proof_only(window))
   prove every at: Moment {
     (any lapse in lapses { lapse.period.holds(at) })
-      == (window.holds(at) and not @clears_all(trench, at))
+      == (window.holds(at) and not @covers_every_length(trench, at))
   }
 
   all_covered = periods.gaps_between(lapses.map(lapse => lapse.period), window)

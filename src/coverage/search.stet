@@ -12,7 +12,7 @@ fn Index.uncovered_runs(self, trench: Trench, at: Moment) -> List<Run> {
       any_run_holds(found, place)
         == (place.leg < number
           and trench.has(place)
-          and not @clears(trench.legs[place.leg].segment, place.position, at))
+          and not @covers_length(trench.legs[place.leg].segment, place.position, at))
     }
 
     spec before = found
@@ -43,7 +43,7 @@ fn Index.uncovered_runs(self, trench: Trench, at: Moment) -> List<Run> {
 fn Index.uncovered_pieces(self, segment: Segment, at: Moment) -> List<Piece> {
   claim every position: Fraction {
     if precedes(position, spans.end) {
-      any_piece_holds(result, position) == not @clears(segment, position, at)
+      any_piece_holds(result, position) == not @covers_length(segment, position, at)
     }
   }
 

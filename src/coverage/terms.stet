@@ -1,17 +1,38 @@
 // The terms that the claims of `Index.uncovered` and `Index.outlook` are stated in.
 part of coverage
 
+// There are two terms for cover. `covers_point` is what a user means by it, so the claims that no
+// gap is missed use that. But it can't say where a stretch begins and ends, since a ticket that
+// only touches a trench covers a point there, and cuts no stretch. So the exact answer is stated by
+// `covers_length`. That implies `covers_point`, and the two differ only at single points on
+// tickets' edges, as rings.stet proves.
+
 // The ground at this position is inside some valid ticket.
-spec fn Index.covers(self, segment: Segment, position: Fraction, at: Moment) -> Bool {
+spec fn Index.covers_point(self, segment: Segment, position: Fraction, at: Moment) -> Bool {
   any ticket in @tickets {
     tickets.is_valid(ticket, at) and contains(ticket.area.corners, spot_at(segment, position))
   }
 }
 
-spec fn Index.covers_all(self, legs: [trenches.Leg], at: Moment) -> Bool {
-  every leg in legs {
-    every position: Fraction {
-      if precedes(position, spans.end) { @covers(leg.segment, position, at) }
+// The segment is inside some valid ticket at this position, and for some length after it.
+spec fn Index.covers_length(self, segment: Segment, position: Fraction, at: Moment) -> Bool {
+  any ticket in @tickets {
+    tickets.is_valid(ticket, at) and lies_over(ticket.area.corners, segment, position)
+  }
+}
+
+spec fn Index.covers_every_point(self, trench: Trench, at: Moment) -> Bool {
+  every place: Place {
+    if trench.has(place) {
+      @covers_point(trench.legs[place.leg].segment, place.position, at)
+    }
+  }
+}
+
+spec fn Index.covers_every_length(self, trench: Trench, at: Moment) -> Bool {
+  every place: Place {
+    if trench.has(place) {
+      @covers_length(trench.legs[place.leg].segment, place.position, at)
     }
   }
 }
@@ -30,13 +51,6 @@ spec fn Index.is_bare(self, run: Run, trench: Trench, at: Moment) -> Bool {
   }
 }
 
-// Some valid ticket lies over this position.
-spec fn Index.clears(self, segment: Segment, position: Fraction, at: Moment) -> Bool {
-  any ticket in @tickets {
-    tickets.is_valid(ticket, at) and lies_over(ticket.area.corners, segment, position)
-  }
-}
-
 // These are the numbers of just the tickets that lie over this position, in order.
 spec fn Index.are_over(self, numbers: [Int], segment: Segment, position: Fraction) -> Bool {
   pieces.is_rising(numbers) and every number: Int {
@@ -51,7 +65,8 @@ spec fn Index.are_over(self, numbers: [Int], segment: Segment, position: Fractio
 spec fn Index.leaves(self, found: [Run], trench: Trench, at: Moment) -> Bool {
   runs.are_in_order(found) and @are_labeled(found, trench) and every place: Place {
     any_run_holds(found, place)
-      == (trench.has(place) and not @clears(trench.legs[place.leg].segment, place.position, at))
+      == (trench.has(place)
+        and not @covers_length(trench.legs[place.leg].segment, place.position, at))
   }
 }
 
@@ -108,13 +123,6 @@ spec fn Index.names(self, reason: Reason, numbers: [Int], at: Moment) -> Bool {
 spec fn differ_only_in_old_responses(a: Index, b: Index) -> Bool {
   a.tickets.size == b.tickets.size and every number, ticket in a.tickets {
     tickets.differ_only_in_old_responses(ticket, b.tickets[number])
-  }
-}
-
-// Every place on the trench has some valid ticket over it.
-spec fn Index.clears_all(self, trench: Trench, at: Moment) -> Bool {
-  every place: Place {
-    if trench.has(place) { @clears(trench.legs[place.leg].segment, place.position, at) }
   }
 }
 
@@ -184,7 +192,7 @@ spec fn Index.runs_out(self, number: Int, trench: Trench, at: Moment) -> Bool {
     and tickets.is_valid(@tickets[number], at - 1us)
     and any place: Place {
       trench.has(place)
-        and not @clears(trench.legs[place.leg].segment, place.position, at)
+        and not @covers_length(trench.legs[place.leg].segment, place.position, at)
         and lies_over(@tickets[number].area.corners, trench.legs[place.leg].segment, place.position)
     }
 }

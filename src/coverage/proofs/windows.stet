@@ -48,20 +48,6 @@ spec fn Index.are_expiring(self, numbers: [Int], sections: [Section], at: Moment
   }
 }
 
-proof fn clear_is_covered(index: Index, trench: Trench, at: Moment) {
-  claim if index.clears_all(trench, at) { index.covers_all(trench.legs, at) }
-
-  prove every leg in 0..trench.legs.size {
-    every position: Fraction {
-      if index.clears_all(trench, at) and precedes(position, spans.end) {
-        index.covers(trench.legs[leg].segment, position, at)
-      }
-    }
-  } by {
-    prove trench.has(Place { leg, position })
-  }
-}
-
 proof fn reason_lasts_with_its_faults(
   index: Index,
   reason: Reason,
@@ -83,12 +69,13 @@ proof fn sections_decide_cover(index: Index, all: [Run], trench: Trench, at: Mom
       if run.holds(place) {
         trench.has(place)
           and index.are_invalid(run.numbers, at)
-            == not index.clears(trench.legs[place.leg].segment, place.position, at)
+            == not index.covers_length(trench.legs[place.leg].segment, place.position, at)
       }
     }
   }
 
-  claim index.clears_all(trench, at) == every run in all { not index.are_invalid(run.numbers, at) }
+  claim index.covers_every_length(trench, at)
+    == every run in all { not index.are_invalid(run.numbers, at) }
 }
 
 spec fn Index.invalid_runs(self, all: [Run], at: Moment) -> [Run] {
