@@ -67,10 +67,7 @@ pub TrenchError is Shown {
   }
 }
 
-spec fn has_leg(legs: [Leg], from: Point, to: Point) -> Bool {
-  any leg in legs { leg.segment.from == from and leg.segment.to == to }
-}
-
+// The legs run from each bend to the next.
 spec fn connect(legs: [Leg], bends: [Point]) -> Bool {
   legs.size == bends.size - 1 and every i, leg in legs {
     leg.segment.from == bends[i] and leg.segment.to == bends[i + 1]
@@ -79,14 +76,7 @@ spec fn connect(legs: [Leg], bends: [Point]) -> Bool {
 
 // A point that repeats the one before it is skipped.
 pub fn Trench.through(path: [Point]) -> Trench fails TrenchError {
-  // No part of the path is left out.
-  claim if succeeds {
-    every at in 1..path.size {
-      path[at - 1] == path[at] or has_leg(result.legs, path[at - 1], path[at])
-    }
-  }
-
-  // Nor is any added, or moved out of its order.
+  // No part of the path is left out, added or moved out of its order.
   claim if succeeds { connect(result.legs, path.deduped()) }
   claim (fails :no_length) == every point in path { point == path[0] }
 
