@@ -1,5 +1,7 @@
 import random
+import ./samples { bare, now, valid }
 import ./shapes { points, polygon, rectangle }
+import ./worlds { make_real, on_grid }
 
 // Times here are microseconds from `now`, so that a test can try every moment.
 fn tick(count: Int) -> Moment { now + 1us * count }
@@ -152,7 +154,7 @@ test "a window's outlook is what checking each of its moments gives" (seed: u32)
   _ = expect_model_outlook(seed)
 }
 
-test "so it is on a fixed two thousand maps, which have every kind of outlook" {
+test "outlooks match their moments on a fixed two thousand maps, which have every kind" {
   all = List.filled_by(2000, seed => seed).filter_map(seed => expect_model_outlook(seed))
   expect all.count(outlook => outlook.lapses.is_empty()) >= 10
   expect all.count(outlook => outlook.lapses.size > 10) >= 10
