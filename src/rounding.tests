@@ -11,7 +11,7 @@ test "a distance is rounded down or up, however near the other is" {
   expect both_ways(99.999999999, 1) == "99.9 100"
 }
 
-test "one that needs no rounding stays, with no trailing zeros" {
+test "a distance that needs no rounding stays, with no trailing zeros" {
   expect both_ways(0, each(0..=9)) == "0 0"
   expect both_ways(40, each(0..=9)) == "40 40"
   expect both_ways(70.5, 3) == "70.5 70.5"

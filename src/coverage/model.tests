@@ -5,11 +5,11 @@
 import big { Integer }
 import random
 
-pub type Spot = (Int, Int)
+pub type PlainPoint = (Int, Int)
 
 // Utilities are numbers, and times are hours from the time of the check.
 pub data PlainTicket {
-  ring: List<Spot>,
+  ring: List<PlainPoint>,
   starts: Int,
   expires: Int,
   notified: List<Int>,
@@ -18,12 +18,12 @@ pub data PlainTicket {
 
 pub type PlainFault = too_early | too_late | told_nobody | awaits(utility: Int)
 
-// A distance is counted in this many parts of a spot's unit, and rounded outward.
+// A distance is counted in this many parts of the model's unit, and rounded outward.
 pub const fineness = 1_000_000_000_000_000_000
 
 pub data PlainStretch { from: Integer, to: Integer, numbers: List<Int> }
 
-pub data World { tickets: List<PlainTicket>, path: List<Spot> }
+pub data World { tickets: List<PlainTicket>, path: List<PlainPoint> }
 
 // On so small a grid, shared edges, trenches through corners and rings that cross are all common.
 pub fn World.random(seed: Int) -> World {
@@ -35,7 +35,7 @@ pub fn World.random(seed: Int) -> World {
     for _ in 0..rng.below(9) { responses.push((rng.below(3), rng.between(-4, 1))) }
     corner_count = rng.between(3, 7)
     all.push(PlainTicket {
-      ring: random_spots(edit rng, corner_count, corner, 6),
+      ring: random_points(edit rng, corner_count, corner, 6),
       starts: rng.between(-5, 1),
       expires: rng.between(0, 6),
       notified: List.filled_by(rng.below(7).ceil_div(3), utility => utility),
@@ -44,10 +44,15 @@ pub fn World.random(seed: Int) -> World {
   }
 
   point_count = rng.between(2, 6)
-  World { tickets: all, path: random_spots(edit rng, point_count, (0, 0), side) }
+  World { tickets: all, path: random_points(edit rng, point_count, (0, 0), side) }
 }
 
-fn random_spots(edit rng: random.Rng, count: Int, corner: Spot, side: Int) -> List<Spot> {
+fn random_points(
+  edit rng: random.Rng,
+  count: Int,
+  corner: PlainPoint,
+  side: Int,
+) -> List<PlainPoint> {
   List.filled_by(count, _ => (corner.0 + rng.below(side), corner.1 + rng.below(side)))
 }
 
@@ -63,7 +68,7 @@ pub fn World.winding(seed: Int) -> World {
   World { ..world, path: random_walk(edit rng, 6) }
 }
 
-fn random_walk(edit rng: random.Rng, step_count: Int) -> List<Spot> {
+fn random_walk(edit rng: random.Rng, step_count: Int) -> List<PlainPoint> {
   var (x, y) = (rng.between(-4, 4), rng.between(-4, 4))
   List.filled_by(step_count, _ => {
     x = (x + rng.between(-2, 2)).clamp(-30, 30)
@@ -79,8 +84,8 @@ pub fn World.scaled(self, factor: Int) -> World {
   }
 }
 
-fn scaled(spots: [Spot], factor: Int) -> List<Spot> {
-  spots.map(((x, y)) => (x * factor, y * factor))
+fn scaled(points: [PlainPoint], factor: Int) -> List<PlainPoint> {
+  points.map(((x, y)) => (x * factor, y * factor))
 }
 
 // Moves some of the corners and bends by one unit, which turns shared edges into slivers and hits
@@ -92,10 +97,10 @@ pub fn World.nudged(self, seed: Int) -> World {
   world
 }
 
-fn nudge(edit rng: random.Rng, edit spots: [Spot]) {
-  for edit spot in spots {
+fn nudge(edit rng: random.Rng, edit points: [PlainPoint]) {
+  for edit point in points {
     if rng.chance(0.5) {
-      spot = (spot.0 + rng.between(-1, 1), spot.1 + rng.between(-1, 1))
+      point = (point.0 + rng.between(-1, 1), point.1 + rng.between(-1, 1))
     }
   }
 }
@@ -149,7 +154,7 @@ pub fn World.uncovered(self) -> List<PlainStretch> {
   stretches
 }
 
-fn length_bounds(a: Spot, b: Spot) -> (Integer, Integer) {
+fn length_bounds(a: PlainPoint, b: PlainPoint) -> (Integer, Integer) {
   dx = Integer.from_int(b.0 - a.0).mul_int(fineness)
   dy = Integer.from_int(b.1 - a.1).mul_int(fineness)
   squared = dx.mul(dx).add(dy.mul(dy))
@@ -194,7 +199,7 @@ fn Share.of(self, length: Integer, rounding: Round) -> Integer {
   length.mul(@part).div_rounded(@whole, rounding) else panic("a whole isn't 0")
 }
 
-fn World.cuts(self, a: Spot, b: Spot) -> List<Share> {
+fn World.cuts(self, a: PlainPoint, b: PlainPoint) -> List<Share> {
   var cuts: List<Share> = [share(0, 1), share(1, 1)]
   for ticket in @tickets {
     for at, p in ticket.ring {
@@ -217,17 +222,17 @@ fn World.cuts(self, a: Spot, b: Spot) -> List<Share> {
   distinct
 }
 
-fn turn(a: Spot, b: Spot, c: Spot) -> i128 {
+fn turn(a: PlainPoint, b: PlainPoint, c: PlainPoint) -> i128 {
   i128(b.0 - a.0) * (c.1 - a.1) - i128(b.1 - a.1) * (c.0 - a.0)
 }
 
-fn steps(a: Spot, b: Spot) -> Int { (b.0 - a.0).abs() + (b.1 - a.1).abs() }
+fn steps(a: PlainPoint, b: PlainPoint) -> Int { (b.0 - a.0).abs() + (b.1 - a.1).abs() }
 
 // A point that's strictly between a and b.
-data Between { a: Spot, b: Spot, share: Share }
+data Between { a: PlainPoint, b: PlainPoint, share: Share }
 
 // Returns the sign at this point of a measure that changes evenly along any line.
-fn Between.sign_of(self, measure: fn(Spot) -> i128) -> Int {
+fn Between.sign_of(self, measure: fn(PlainPoint) -> i128) -> Int {
   (at_a, at_b) = (measure(@a), measure(@b))
   if at_a.sign() * at_b.sign() >= 0 { return Int((at_a + at_b).sign()) }
 
@@ -235,12 +240,12 @@ fn Between.sign_of(self, measure: fn(Spot) -> i128) -> Int {
   Integer.from_i128(at_a).mul(@share.whole).add(change).sign()
 }
 
-// Returns the signs of how far this point is east and north of the spot.
-fn Between.bearing_from(self, spot: Spot) -> (Int, Int) {
-  (@sign_of(end => i128(end.0 - spot.0)), @sign_of(end => i128(end.1 - spot.1)))
+// Returns the signs of how far this point is east and north of a corner.
+fn Between.bearing_from(self, corner: PlainPoint) -> (Int, Int) {
+  (@sign_of(end => i128(end.0 - corner.0)), @sign_of(end => i128(end.1 - corner.1)))
 }
 
-fn contains(ring: [Spot], point: Between) -> Bool {
+fn contains(ring: [PlainPoint], point: Between) -> Bool {
   var is_inside = false
   for at, p in ring {
     q = ring[(at + 1) % ring.size]

@@ -1,12 +1,12 @@
-type Tick = Int where 0 <= it <= 12
+type Micros = Int where 0 <= it <= 12
 
-fn moment(tick: Int) -> Moment { Moment.epoch() + 1us * tick }
+fn moment(micros: Int) -> Moment { Moment.epoch() + 1us * micros }
 
-fn period(ticks: (Tick, Tick)) -> Period {
-  Period { from: moment(ticks.0), until: moment(ticks.1) }
+fn period(ends: (Micros, Micros)) -> Period {
+  Period { from: moment(ends.0), until: moment(ends.1) }
 }
 
-fn periods(all: [(Tick, Tick)]) -> List<Period> { all.map(ticks => period(ticks)) }
+fn periods(all: [(Micros, Micros)]) -> List<Period> { all.map(ends => period(ends)) }
 
 test "periods that follow one another leave no gap, but a microsecond between them is one" {
   all = periods([(6, 9), (3, 5), (1, 3)])
@@ -19,17 +19,20 @@ test "an empty or a backward period doesn't split a gap" {
   expect gaps_between(periods([(4, 4), (8, 6)]), period((2, 10))) == periods([(2, 10)])
 }
 
-test "gaps are those found by trying every moment" (all: List<(Tick, Tick)>, window: (Tick, Tick)) {
-  free = List.filled_by(13, tick => tick).filter(tick => {
-    tick >= window.0 and not all.any(((from, until)) => from <= tick < until)
+test "gaps are those found by trying every moment" (
+  all: List<(Micros, Micros)>,
+  window: (Micros, Micros),
+) {
+  free = List.filled_by(13, micros => micros).filter(micros => {
+    micros >= window.0 and not all.any(((from, until)) => from <= micros < until)
   })
 
   var expected = List<Period>()
-  for tick in free.filter(tick => tick < window.1) {
-    if edit expected.last() is some(last) and last.until == moment(tick) {
-      last.until = moment(tick + 1)
+  for micros in free.filter(micros => micros < window.1) {
+    if edit expected.last() is some(last) and last.until == moment(micros) {
+      last.until = moment(micros + 1)
     } else {
-      expected.push(Period { from: moment(tick), until: moment(tick + 1) })
+      expected.push(Period { from: moment(micros), until: moment(micros + 1) })
     }
   }
 

@@ -80,7 +80,7 @@ test "a short leg is tested against few of a stack's strips, in any order" (seed
 
   is_swapped = rng.chance(0.5)
   tree = Tree.of(List.filled_by(all.size, number => {
-    Entry { bounds: Bounds.around(all[number].map(spot => placed(spot, is_swapped))), number }
+    Entry { bounds: Bounds.around(all[number].map(pair => placed(pair, is_swapped))), number }
   }))
 
   legs = List.filled_by(100, _ => {
@@ -91,7 +91,7 @@ test "a short leg is tested against few of a stack's strips, in any order" (seed
   expect legs.sum(leg => tree.work(leg)) / legs.size <= rows / 10
 }
 
-fn placed(spot: (Int, Int), is_swapped: Bool) -> Point {
-  (x, y) = if is_swapped { (spot.1, spot.0) } else { spot }
+fn placed(pair: (Int, Int), is_swapped: Bool) -> Point {
+  (x, y) = if is_swapped { (pair.1, pair.0) } else { pair }
   Point { x: Coordinate(x), y: Coordinate(y) }
 }

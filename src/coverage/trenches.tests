@@ -10,7 +10,7 @@ test "a distance that needs no rounding is exact" {
   expect trench.legs[1].distance_rounded_up(quarter) == 7.5
 }
 
-test "any other distance lies between its two roundings" {
+test "a distance that needs rounding lies between its two roundings" {
   leg = Trench.through(points([(0, 0), (1, 1)])).legs[0]
   expect leg.distance_rounded_down(spans.end) == 1.414213562
   expect leg.distance_rounded_up(spans.end) == 1.414213563

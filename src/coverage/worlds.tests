@@ -3,7 +3,7 @@ import ./coverage {
   Coordinate, Distance, Fault, Index, InvalidTicket, Point, Polygon, Reason, Response, Ticket,
   Trench,
 }
-import ./model { PlainTicket, Spot, World }
+import ./model { PlainTicket, PlainPoint, World }
 import ./samples { now }
 
 // `unit` is the size of the grid's squares on the map.
@@ -12,7 +12,7 @@ pub fn on_grid(seed: Int, unit: Distance) -> World { World.random(seed).scaled(u
 // Drops the world's flat rings, and returns none if its trench has no length.
 pub fn make_real(edit world: World) -> (Index, Trench)? {
   world.tickets.retain(plain => Polygon.of(real_points(plain.ring)) is not none)
-  if world.path.all(spot => spot == world.path[0]) { return none }
+  if world.path.all(point => point == world.path[0]) { return none }
 
   numbers = List.filled_by(world.tickets.size, number => number)
   index = Index.of(numbers.map(number => real_ticket(number, world.tickets[number])))
@@ -20,8 +20,8 @@ pub fn make_real(edit world: World) -> (Index, Trench)? {
 }
 
 // The model's unit is a billionth of the map's.
-fn real_points(spots: [Spot]) -> List<Point> {
-  spots.map(((x, y)) => Point { x: Coordinate.units(x), y: Coordinate.units(y) })
+fn real_points(points: [PlainPoint]) -> List<Point> {
+  points.map(((x, y)) => Point { x: Coordinate.units(x), y: Coordinate.units(y) })
 }
 
 fn real_ticket(number: Int, plain: PlainTicket) -> Ticket {
