@@ -26,8 +26,7 @@ None.
 12. I never get a verdict if I gave an option twice.
 
 ## Other rules
-- A blank name is refused wherever its ticket lies, and whatever its times.
-- Other names have to match exactly, untrimmed and case included. A response from a utility that
+- Utilities' names have to match exactly, untrimmed and case included. A response from a utility that
   wasn't notified is ignored, even if its name is blank.
 - A response that counts is final. So an interim one, such as "delayed", has to be left out of the
   ticket.
