@@ -190,8 +190,8 @@ These times include reading the files.
 
 | Input | Time and memory |
 |-|-|
-| A trench across 100,000 tickets | 0.2 s and 110 MB |
-| A trench across a million tickets | 2 s and 1 GB |
+| A trench across a map of 100,000 tickets | 0.2 s and 110 MB |
+| The same on a map of a million | 2 s and 1 GB |
 | 100,000 legs in one ticket of 200,000 corners | 0.2 s |
 | 100,000 parallel strips with a leg in each, along either axis and in any order | 0.3 s |
 | 20,000 legs across 20,000 long diagonal strips | over a minute |
